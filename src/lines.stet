@@ -1,0 +1,80 @@
+// Splits the manager's files into lines of words, and reads values from those words.
+import unicode
+import ./clock { Minutes, TimeOfDay }
+
+// Something that's wrong in a file. It has no line if it's about the file as a whole.
+pub data Mistake { line: Int?, message: Text }
+
+pub type Percent = Int where 0 <= it <= 100
+
+// The words of one line that haven't been read yet.
+pub type Line { number: Int, words: Deque<Text> }
+
+// Returns the lines that have any words, without their comments. Full-width digits, signs and
+// spaces, which a Japanese keyboard often types, are read as the ordinary ones.
+pub fn split(text: Str) -> List<Line> {
+  plain = unicode.nfkc(text.trim_prefix("\u{feff}"))
+  var lines = List<Line>()
+  for index, whole_line in plain.lines() {
+    (content, _) = whole_line.cut('#')
+    var line = Line { number: index + 1, words: Deque() }
+    for word in unicode.words(content) {
+      if word.char_list().any(c => c.is_unsafe_to_print()) {
+        fail line.mistake("the line has a control character")
+      }
+
+      line.words.push_back(word)
+    }
+
+    if line.has_more() { lines.push(line) }
+  }
+
+  lines
+}
+
+pub fn Line.mistake(self, message: Str) -> Mistake { Mistake { line: @number, message } }
+
+pub fn Line.unexpected(self, word: Str, wanted: Str) -> Mistake {
+  @mistake("expected {wanted}, but found \"{word}\"")
+}
+
+pub fn Line.has_more(self) -> Bool { not @words.is_empty() }
+
+// Takes the next word. `wanted` describes it, for the message if the line has ended.
+pub fn Line.word(edit self, wanted: Str) -> Text {
+  @words.pop_front() else fail @mistake("expected {wanted}, but the line ends")
+}
+
+pub fn Line.keyword(edit self, keyword: Str) {
+  word = @word("\"{keyword}\"")
+  if word != keyword { fail @unexpected(word, "\"{keyword}\"") }
+}
+
+pub fn Line.finish(self) {
+  if @words.first() is some(word) { fail @unexpected(word, "the end of the line") }
+}
+
+pub fn Line.whole_number(edit self, low: Int, high: Int) -> Int {
+  claim if succeeds { low <= result <= high }
+
+  wanted = "a whole number from {low} to {high}"
+  word = @word(wanted)
+  if word.to_int() is some(number) and low <= number <= high { return number }
+  fail @unexpected(word, wanted)
+}
+
+pub fn Line.minutes(edit self) -> Minutes { @whole_number(0, clock.minutes_per_day) }
+
+pub fn Line.percent(edit self) -> Percent {
+  @value("a whole percentage from 0% to 100%", word => {
+    Percent.of(try (try word.strip_suffix("%")).to_int())
+  })
+}
+
+pub fn Line.time(edit self) -> TimeOfDay { @value("a time such as 09:30", clock.parse) }
+
+// Takes the next word, and returns what `parse` makes of it.
+pub fn Line.value<T: Plain>(edit self, wanted: Str, parse: fn(Str) -> T?) -> T {
+  word = @word(wanted)
+  parse(word) else fail @unexpected(word, wanted)
+}

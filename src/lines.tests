@@ -1,0 +1,43 @@
+fn only_line(text: Str) -> Line { split(text)[0] }
+
+test "blank lines and comments are skipped, but still counted" {
+  var lines = split("\u{feff}# heading\r\n\r\n  chairs\t3  # for now\r\n")
+  expect lines.size == 1 and lines[0].number == 3
+  lines[0].keyword("chairs")
+  expect lines[0].whole_number(1, 9) == 3
+  lines[0].finish()
+}
+
+test "full-width input is read as the ordinary kind" {
+  var line = only_line("０９：３０　検診　２０％　＃メモ")
+  expect line.time() == 570
+  expect line.word("a name") == "検診"
+  expect line.percent() == 20
+  expect not line.has_more()
+}
+
+test "a number has to be whole and in range" {
+  var line = only_line(each("0", "10", "-1", "2.5", "two", "99999999999999999999"))
+  expect line.whole_number(1, 9) fails Mistake { line: 1, .. }
+}
+
+test "a percentage needs its sign and its range" {
+  var line = only_line(each("5", "101%", "-1%", "%", "2.5%"))
+  expect line.percent() fails Mistake { line: 1, .. }
+}
+
+test "a missing word and a spare word are both named" {
+  var line = only_line("\ngrid")
+  expect line.finish() fails Mistake {
+    line: 2,
+    message: "expected the end of the line, but found \"grid\"",
+  }
+
+  line.keyword("grid")
+  expect line.time() fails Mistake {
+    line: 2,
+    message: "expected a time such as 09:30, but the line ends",
+  }
+}
+
+expect split("ok\nvisit \u{1b}[2J") fails Mistake { line: 2, .. }
