@@ -1,0 +1,63 @@
+// A day's bookings. The file has a line such as "09:30 checkup" for each.
+import ./clock { TimeOfDay }
+import ./lines { Mistake }
+import ./office { Hours, Office }
+
+// `visit_type` is a position in the office's `visit_types`.
+pub data Booking { start: TimeOfDay, visit_type: Size }
+
+// The bookings are in order of time, and then of type. That's also the order in which patients are
+// served, so the order of a file's lines makes no difference.
+pub type Template { pub readonly hours: Hours, pub readonly bookings: List<Booking> }
+  // Every booking is on the grid.
+  claim every booking in @bookings { @hours.is_slot(booking.start) }
+
+fn put_in_order(edit bookings: List<Booking>) {
+  bookings.sort_by(booking => (booking.start, booking.visit_type))
+}
+
+pub fn parse(clinic: Office, text: Str) -> Template {
+  claim if succeeds { result.hours == clinic.hours }
+
+  var bookings = List<Booking>()
+  var all_lines = lines.split(text)
+  for edit line in all_lines {
+    start = line.time()
+    name = line.word("a type of visit")
+    line.finish()
+
+    visit_type = clinic.visit_types.find_where(visit => visit.name == name)
+      else fail line.mistake("the office has no visit called \"{name}\"")
+    if not clinic.hours.is_slot(start) { fail line.mistake(why_not_a_slot(clinic.hours, start)) }
+    bookings.push(Booking { start, visit_type })
+  }
+
+  if bookings.is_empty() {
+    fail Mistake { line: none, message: "there are no bookings" }
+  }
+
+  put_in_order(edit bookings)
+  Template { hours: clinic.hours, bookings }
+}
+
+fn why_not_a_slot(hours: Hours, time: TimeOfDay) -> Text {
+  reason = if time < hours.opens or time >= hours.closes {
+    "is outside opening hours"
+  } else if hours.lunch_starts <= time < hours.lunch_ends {
+    "is during lunch"
+  } else {
+    "isn't on the {hours.grid}-minute grid"
+  }
+
+  "{clock.format(time)} {reason}"
+}
+
+// Writes the template in the form that `parse` reads.
+pub fn Template.file_text(self, clinic: Office) -> Text {
+  var text = ""
+  for booking in @bookings {
+    text.add("{clock.format(booking.start)} {clinic.visit_types[booking.visit_type].name}\n")
+  }
+
+  text
+}
