@@ -1,0 +1,107 @@
+// Things that serve one visit at a time: the dentist, the hygienists, the chairs, or the sets of
+// one kind. A pool is the only record of who has what, so the day's replay can't double-book
+// anything.
+
+// A unit's finished service to a visit, from one minute up to another.
+pub data Loan { unit: Size, visit: Size, from: Int, until: Int }
+
+// With a holder, the unit has served that visit `since` then. With none, it's ready from `since`,
+// which is in the future while it's being cleaned.
+pub data Unit { holder: Size?, since: Int }
+
+pub spec fn is_available(unit: Unit, now: Int) -> Bool { unit.holder is none and unit.since <= now }
+
+pub type Pool {
+  pub readonly cleaning: Size,  // the minutes of sterilizing or wiping that follow each loan
+  pub readonly units: List<Unit>,
+  pub readonly loans: List<Loan>,
+}
+  claim every loan in @loans { loan.unit < @units.size and loan.from <= loan.until }
+  // No unit serves two visits at once, and its cleaning is over before it serves the next.
+  claim every later in 0..@loans.size {
+    every earlier in 0..later {
+      if @loans[earlier].unit == @loans[later].unit {
+        @loans[earlier].until + @cleaning <= @loans[later].from
+      }
+    }
+  }
+  // The same goes for a loan that's still running, or is yet to start.
+  claim every loan in @loans { loan.until + @cleaning <= @units[loan.unit].since }
+
+pub fn Pool.new(count: Size, cleaning: Size) -> Pool {
+  claim result.cleaning == cleaning and result.units.size == count and result.loans.is_empty()
+
+  Pool { cleaning, units: List.filled(count, Unit { holder: none, since: 0 }), loans: [] }
+}
+
+fn Pool.first_ready(self, now: Int) -> Size? {
+  @units.find_where(unit => unit.holder is none and unit.since <= now)
+}
+
+pub fn Pool.has_ready(self, now: Int) -> Bool {
+  claim result == any unit in @units { is_available(unit, now) }
+
+  @first_ready(now) is not none
+}
+
+// Gives the visit the first unit that's ready, and returns its number, or none if none is ready.
+pub fn Pool.lend(edit self, visit: Size, now: Int) -> Size? {
+  claim @loans == old @loans and @cleaning == old @cleaning
+  claim if result is some(unit) {
+    // Nothing is taken from another visit, or out of the sterilizer.
+    unit < @units.size
+      and is_available((old @units)[unit], now)
+      and @units == (old @units).with_item_at(unit, Unit { holder: visit, since: now })
+  } else {
+    @units == old @units and not any unit in @units { is_available(unit, now) }
+  }
+
+  unit = try @first_ready(now)
+  @units[unit] = Unit { holder: visit, since: now }
+  unit
+}
+
+pub fn Pool.unit_of(self, visit: Size) -> Size? { @units.find_where(unit => unit.holder == visit) }
+
+// Takes back the unit that the visit has, and starts cleaning it.
+pub fn Pool.take_back(edit self, visit: Size, now: Int) {
+  // The whole loan is recorded.
+  claim @cleaning == old @cleaning
+  claim (old self).unit_of(visit) is some(unit)
+    and @loans == old @loans + [Loan { unit, visit, from: (old @units)[unit].since, until: now }]
+
+  unit = @unit_of(visit) else panic("a visit only gives back what it has")
+  from = @units[unit].since
+  if now < from { panic("time only moves forward") }
+
+  @loans.push(Loan { unit, visit, from, until: now })
+  @units[unit] = Unit { holder: none, since: now + @cleaning }
+}
+
+// Returns when the first of the units that nobody has is ready, or none if all are in use.
+pub fn Pool.ready_at(self) -> Int? {
+  var earliest: Int? = none
+  for unit in @units {
+    if unit.holder is none { earliest = min(unit.since, earliest else unit.since) }
+  }
+
+  earliest
+}
+
+test "a set can't be lent while it's in use or being sterilized" {
+  var sets = Pool.new(2, 30)
+  expect sets.lend(7, 540) == 0
+  expect sets.lend(8, 545) == 1
+  expect sets.lend(9, 545) is none and sets.ready_at() is none
+
+  sets.take_back(8, 550)
+  sets.take_back(7, 560)
+  expect sets.ready_at() == 580
+  expect not sets.has_ready(579) and sets.lend(9, 579) is none
+  expect sets.has_ready(580) and sets.lend(9, 580) == 1
+  expect sets.unit_of(9) == 1 and sets.unit_of(8) is none
+  expect sets.loans == [
+    Loan { unit: 1, visit: 8, from: 545, until: 550 },
+    Loan { unit: 0, visit: 7, from: 540, until: 560 },
+  ]
+}
