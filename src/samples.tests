@@ -1,5 +1,7 @@
 // Offices and templates that the tests of several modules share.
-import ./office { Office }
+import random { Rng }
+import ./clock
+import ./office { Office, Staff }
 import ./office_file
 import ./template { Template }
 
@@ -13,4 +15,39 @@ pub fn short_day(rest: Str, lunch_limit: Str = "10 90%") -> Office {
 // Reads bookings that are separated by commas.
 pub fn bookings(clinic: Office, list: Str) -> Template {
   template.parse(clinic, list.replace(",", "\n")) catch e { panic("{e.message}") }
+}
+
+// Makes up a small office and a draft, crowded enough that patients compete for everything.
+pub fn invented(seed: Int) -> (Office, Template) {
+  var rng = random.new(seed)
+  var text = "chairs {rng.between(1, 4)}\nhygienists {rng.between(1, 3)}\n"
+  text.add("walk {rng.below(3)}\nturnover {rng.below(4)}\novertime-weight {rng.below(6)}\n")
+  for kind in 0..3 {
+    text.add("set s{kind} count {rng.between(1, 4)} sterilize {rng.below(4) * 7}\n")
+  }
+
+  for visit in 0..3 { text.add("visit v{visit}\n" + invented_visit(edit rng)) }
+
+  clinic = short_day(text, lunch_limit: "{rng.below(4) * 5} {rng.between(2, 4) * 25}%")
+  slots = clinic.hours.slots()
+  list = List.filled_by(rng.between(1, 16), _ => {
+    "{clock.format(slots[rng.below(slots.size)])} v{rng.below(3)}"
+  })
+
+  (clinic, bookings(clinic, list.join(",")))
+}
+
+fn invented_visit(edit rng: Rng) -> Text {
+  var text = "missed {rng.below(3) * 10}%\nlate {rng.below(3) * 30}% 1-5-25\n"
+  for step in 0..rng.between(1, 4) {
+    usual = rng.between(1, 10)
+    text.add("step p{step} 1-{usual}-{usual + rng.below(8)} {Staff.all[rng.below(4)].name}")
+    for kind in 0..3 {
+      if rng.chance(0.25) { text.add(" s{kind}") }
+    }
+
+    text.add("\n")
+  }
+
+  text
 }
