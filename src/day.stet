@@ -11,6 +11,17 @@ import ./template { Template }
 // What a patient is waiting for. `set` holds a position in the office's `set_kinds`.
 pub type Cause = chair | set(Size) | dentist | hygienist | dentist_walking
 
+// Completes the words "waiting for".
+pub fn Cause.describe(self, clinic: Office) -> Text {
+  match self {
+    :chair => "a chair"
+    :set(kind) => "a sterile {clinic.set_kinds[kind].name} set"
+    :dentist => "the dentist"
+    :hygienist => "a hygienist"
+    :dentist_walking => "the dentist to walk over"
+  }
+}
+
 // In these records, `visit` is a position in the template's bookings.
 pub data Treatment { visit: Size, step: Size, from: Int, until: Int }
 pub data Wait { visit: Size, cause: Cause, from: Int, until: Int }
