@@ -1,0 +1,37 @@
+import ./samples
+
+fn one_chair() -> Office {
+  samples.short_day("chairs 1\nhygienists 0\novertime-weight 4\nvisit a\nstep look 25 dentist")
+}
+
+fn outcome_of(bookings: Str) -> Outcome {
+  clinic = one_chair()
+  plan = samples.bookings(clinic, bookings)
+  outcomes(clinic, plan, [luck.draw(clinic, plan, 1, 1)])[0]
+}
+
+fn overruns(minutes: [Int]) -> List<Outcome> {
+  minutes.map(lunch_overrun => Outcome { waiting: 0, lunch_overrun, overtime: 0 })
+}
+
+test "the morning is measured against lunch, and the whole day against closing" {
+  expect outcome_of("09:00 a, 12:00 a") == Outcome { waiting: 0, lunch_overrun: 0, overtime: 0 }
+  expect outcome_of("10:30 a, 10:40 a, 12:50 a")
+    == Outcome { waiting: 15, lunch_overrun: 20, overtime: 15 }
+}
+
+test "late finishes are weighted, and waiting isn't" {
+  days = [
+    Outcome { waiting: 15, lunch_overrun: 20, overtime: 1 },
+    Outcome { waiting: 1, lunch_overrun: 0, overtime: 0 },
+  ]
+  expect cost(one_chair(), days) == 16 + 4 * 21
+}
+
+test "the lunch limit may be met exactly, but isn't rounded" {
+  expect keeps_lunch(LunchLimit { minutes: 10, share: 75 }, overruns([10, 10, 0, 60]))
+  expect not keeps_lunch(LunchLimit { minutes: 10, share: 75 }, overruns([10, 11, 0, 60]))
+  expect not keeps_lunch(LunchLimit { minutes: 10, share: 67 }, overruns([0, 0, 11]))
+  expect not keeps_lunch(LunchLimit { minutes: 0, share: 100 }, overruns([0, 0, 1]))
+  expect keeps_lunch(LunchLimit { minutes: 0, share: 0 }, overruns([60]))
+}
