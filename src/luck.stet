@@ -26,6 +26,17 @@ pub fn draw(clinic: Office, plan: Template, seed: Int, day_number: Int) -> Luck 
   Luck { by_type }
 }
 
+// Returns the luck of `count` days in a row.
+pub fn draw_days(
+  clinic: Office,
+  plan: Template,
+  seed: Int,
+  count: Size,
+  first: Int = 1,
+) -> List<Luck> {
+  List.filled_by(count, offset => draw(clinic, plan, seed, first + offset))
+}
+
 fn draw_patient(edit rng: Rng, visit: VisitType) -> PatientLuck {
   PatientLuck {
     comes: not happens(edit rng, visit.missed),
