@@ -7,16 +7,24 @@ import ./lines { Mistake }
 import ./luck
 import ./office { Office }
 import ./office_file
+import ./report
 import ./template { Template }
 import ./timeline
 
+const default_days = 1000
 const max_days = 100_000
 
 type Days = Int where 1 <= it <= max_days
 
 // Rehearses a dental office's day, and adjusts its bookings to cut waiting and late finishes.
 type Command =
+  | replay(office: cli.File, draft: cli.File, ReplayOptions)  // report on the draft as it stands
   | timeline(office: cli.File, draft: cli.File, TimelineOptions)  // show one rehearsed day in full
+
+data ReplayOptions {
+  days: Days = default_days,  // how many days to rehearse
+  seed: Int = 1,              // another seed gives other days
+}
 
 data TimelineOptions {
   day: Days = 1,  // which of the rehearsed days to show
@@ -24,6 +32,7 @@ data TimelineOptions {
 }
 
 Command is cli.Cli
+ReplayOptions is cli.Cli
 TimelineOptions is cli.Cli
 
 type Failure = bad_input(Text) | write_failed(Text)
@@ -51,6 +60,10 @@ fn print(text: Str) {
 
 fn run(command: Command) {
   match command {
+    :replay(office_path, draft_path, options) => {
+      (clinic, draft) = load_both(office_path, draft_path)
+      print(report.replay(clinic, draft, luck.draw_days(clinic, draft, options.seed, options.days)))
+    }
     :timeline(office_path, draft_path, options) => {
       (clinic, draft) = load_both(office_path, draft_path)
       record = day.replay(clinic, draft, luck.draw(clinic, draft, options.seed, options.day))

@@ -63,6 +63,40 @@ test "timeline shows each step and wait" with scenarios {
   })
 }
 
+test "replay reports the waits, the overtime and the causes" with scenarios {
+  with_files(() => {
+    expect run_command("replay office draft --days 3") == CommandResult {
+      stdout: """
+        Rehearsed 3 days of 5 visits. Lengths are averages, in minutes.
+
+        Time   Visit     Wait  Mostly for
+        09:00  cleaning   3.0  the dentist
+        09:10  cleaning  25.0  a chair
+        09:10  exam       1.0  the dentist to walk over
+        10:00  absent       -
+        12:50  exam       0.0
+
+        Expected                          Draft
+          Wait per patient                  7.3
+          Patients who wait over 15 min   25.0%
+          Overtime                          4.0
+          Days with overtime             100.0%
+          Lunch overrun                     0.0
+          Days at most 5 min into lunch  100.0%
+
+        Waiting per day, by cause       Draft
+          For a chair                    13.0
+          For a sterile kit set          12.0
+          For the dentist to walk over    2.0
+          For the dentist                 2.0
+
+        The draft keeps the lunch limit (at most 5 min into lunch on 100% of days).
+
+        """,
+    }
+  })
+}
+
 test "bad input is refused, with its file and line" with scenarios {
   with_files(() => {
     write_file("off-grid", "09:00 exam\n09:05 exam\n")
