@@ -61,3 +61,63 @@ pub fn Template.file_text(self, clinic: Office) -> Text {
 
   text
 }
+
+// Whether the two have just as many visits of each type.
+pub spec fn same_visits(a: Template, b: Template) -> Bool {
+  every visit_type: Int {
+    a.bookings.count(booking => booking.visit_type == visit_type)
+      == b.bookings.count(booking => booking.visit_type == visit_type)
+  }
+}
+
+// A change names bookings by value and not by position, so it keeps its meaning after other
+// changes.
+pub type Change = shift(Booking, to: TimeOfDay) | swap(Booking, Booking)
+
+// Returns the template after a change, or none if the change is to a booking that isn't there, or
+// would leave the grid.
+pub fn Template.changed(self, change: Change) -> Template? {
+  claim if result is some(after) { same_visits(after, self) and after.hours == @hours }
+
+  var bookings = @bookings
+  match change {
+    :shift(booking, to) => {
+      if not @hours.is_slot(to) { return none }
+      bookings[try @bookings.find(booking)].start = to
+    }
+    :swap(first, second) => {
+      bookings[try @bookings.find(first)].start = second.start
+      bookings[try @bookings.find(second)].start = first.start
+    }
+  }
+
+  put_in_order(edit bookings)
+  Template { hours: @hours, bookings }
+}
+
+// Returns the changes that are worth trying: every swap that makes a difference, and each booking's
+// shifts by 1, 2, 4, 8 or more slots either way. A shift may cross lunch.
+pub fn Template.possible_changes(self) -> List<Change> {
+  slots = @hours.slots()
+  var distinct = @bookings
+  distinct.dedup()
+
+  var changes = List<Change>()
+  for at, booking in distinct {
+    slot = slots.find(booking.start) else panic("every booking is on the grid")
+    var distance = 1
+    while distance < slots.size {
+      if slots.get(slot - distance) is some(earlier) { changes.push(:shift(booking, earlier)) }
+      if slots.get(slot + distance) is some(later) { changes.push(:shift(booking, later)) }
+      distance *= 2
+    }
+
+    for other in distinct[at + 1..] {
+      if other.start != booking.start and other.visit_type != booking.visit_type {
+        changes.push(:swap(booking, other))
+      }
+    }
+  }
+
+  changes
+}

@@ -43,3 +43,39 @@ test "an unknown visit, a spare word and an empty draft are refused" {
   expect parse(two_types(), "09:00 exam Sato") fails Mistake { line: 1, .. }
   expect parse(two_types(), "# nothing yet") fails Mistake { line: none, .. }
 }
+
+fn exam_at(start: TimeOfDay) -> Booking { Booking { start, visit_type: 0 } }
+
+fn treatment_at(start: TimeOfDay) -> Booking { Booking { start, visit_type: 1 } }
+
+test "a shift moves one booking, and a swap trades the times of two" {
+  clinic = two_types()
+  draft = samples.bookings(clinic, "09:00 exam, 09:00 exam, 10:00 根管治療")
+  expect draft.changed(:shift(exam_at(540), 720))
+    == samples.bookings(clinic, "09:00 exam, 10:00 根管治療, 12:00 exam")
+  expect draft.changed(:swap(exam_at(540), treatment_at(600)))
+    == samples.bookings(clinic, "09:00 exam, 09:00 根管治療, 10:00 exam")
+}
+
+test "a change can't leave the grid, or move a booking that isn't there" {
+  draft = samples.bookings(two_types(), "09:00 exam, 10:00 根管治療")
+  expect draft.changed(:shift(exam_at(540), each(530, 545, 660, 780))) is none
+  expect draft.changed(:shift(exam_at(600), 550)) is none
+  expect draft.changed(:swap(exam_at(540), treatment_at(610))) is none
+}
+
+test "shifts go in doubling steps, and skip lunch" {
+  draft = samples.bookings(two_types(), "10:50 exam, 10:50 exam")
+  times = draft.possible_changes().map(change => {
+    if change is :shift(_, to) { clock.format(to) } else { "a swap" }
+  })
+
+  expect times.sorted() == ["09:30", "10:10", "10:30", "10:40", "12:00", "12:10", "12:30"]
+}
+
+test "every possible change can be made, and makes a difference" (seed: u32) {
+  (_, draft) = samples.invented(seed)
+  for change in draft.possible_changes() {
+    expect draft.changed(change) is some(after) and after != draft
+  }
+}
