@@ -6,7 +6,15 @@ import ./office { LunchLimit, Office }
 import ./template { Template }
 
 // One day's totals, in minutes.
-pub data Outcome { waiting: Int, lunch_overrun: Int, overtime: Int }
+pub data Outcome {
+  waiting: Int = 0,
+  lunch_overrun: Int = 0,
+  overtime: Int = 0,
+
+  // These add up every patient who stays late, where the two above only see the last to leave.
+  stayed_into_lunch: Int = 0,
+  stayed_after_closing: Int = 0,
+}
 
 pub fn Outcome.of(plan: Template, record: Day) -> Outcome {
   // No morning patient is there for longer into lunch than the overrun says.
@@ -16,16 +24,23 @@ pub fn Outcome.of(plan: Template, record: Day) -> Outcome {
 
   claim every stay in record.stays { stay.left <= plan.hours.closes + result.overtime }
 
-  var lunch_overrun = 0, overtime = 0
+  var outcome = Outcome { waiting: record.waits.sum(wait => wait.until - wait.from) }
   for stay in record.stays {
-    if is_morning(plan, stay) {
-      lunch_overrun = max(lunch_overrun, stay.left - plan.hours.lunch_starts)
+    into_lunch = if is_morning(plan, stay) {
+      max(stay.left - plan.hours.lunch_starts, 0)
+    } else {
+      0
     }
 
-    overtime = max(overtime, stay.left - plan.hours.closes)
+    outcome.lunch_overrun = max(outcome.lunch_overrun, into_lunch)
+    outcome.stayed_into_lunch += into_lunch
+
+    after_closing = max(stay.left - plan.hours.closes, 0)
+    outcome.overtime = max(outcome.overtime, after_closing)
+    outcome.stayed_after_closing += after_closing
   }
 
-  Outcome { waiting: record.waits.sum(wait => wait.until - wait.from), lunch_overrun, overtime }
+  outcome
 }
 
 fn is_morning(plan: Template, stay: Stay) -> Bool {

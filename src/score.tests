@@ -11,13 +11,18 @@ fn outcome_of(bookings: Str) -> Outcome {
 }
 
 fn overruns(minutes: [Int]) -> List<Outcome> {
-  minutes.map(lunch_overrun => Outcome { waiting: 0, lunch_overrun, overtime: 0 })
+  minutes.map(lunch_overrun => Outcome { lunch_overrun })
 }
 
 test "the morning is measured against lunch, and the whole day against closing" {
-  expect outcome_of("09:00 a, 12:00 a") == Outcome { waiting: 0, lunch_overrun: 0, overtime: 0 }
-  expect outcome_of("10:30 a, 10:40 a, 12:50 a")
-    == Outcome { waiting: 15, lunch_overrun: 20, overtime: 15 }
+  expect outcome_of("09:00 a, 12:00 a") == Outcome {}
+  expect outcome_of("10:40 a, 10:50 a, 12:50 a, 12:50 a") == Outcome {
+    waiting: 15 + 25,
+    lunch_overrun: 30,
+    overtime: 40,
+    stayed_into_lunch: 5 + 30,
+    stayed_after_closing: 15 + 40,
+  }
 }
 
 test "late finishes are weighted, and waiting isn't" {

@@ -1,0 +1,146 @@
+// Improves a draft by one change at a time, until no change helps.
+//
+// Each round screens every possible change on a small sample of the days. Then it tries the
+// promising ones, best first, on all of the days, and only that decides whether one is kept.
+import parallel
+import ./luck { Luck }
+import ./office { Office }
+import ./score { Outcome }
+import ./template { Change, Template, same_visits }
+
+const sample_size = 64
+
+// A change has to save a minute in this many days. Less is likely chance, and isn't worth a move.
+const days_per_minute_saved = 10
+
+pub data Revision {
+  plan: Template,
+  kept: Int = 0,
+  rejected_for_lunch: Int = 0,  // changes that would otherwise have been kept
+}
+
+pub fn revise(clinic: Office, draft: Template, days: [Luck]) -> Revision {
+  claim same_visits(result.plan, draft) and result.plan.hours == draft.hours
+
+  // The manager is never handed a new template that breaks the lunch limit.
+  claim result.plan == draft
+    or score.keeps_lunch(clinic.lunch_limit, score.outcomes(clinic, result.plan, days))
+
+  // A draft that keeps the limit is never made worse.
+  claim if score.keeps_lunch(clinic.lunch_limit, score.outcomes(clinic, draft, days)) {
+    score.cost(clinic, score.outcomes(clinic, result.plan, days))
+      <= score.cost(clinic, score.outcomes(clinic, draft, days))
+  }
+
+  var revision = Revision { plan: draft }
+  var outcomes = score.outcomes(clinic, draft, days)
+  spec draft_outcomes = outcomes
+  var round = 0
+  loop {
+    invariant is_no_worse(clinic, draft_outcomes, outcomes)
+
+    kept_before = revision.kept
+    for change in promising_changes(clinic, revision.plan, days, outcomes, round) {
+      invariant is_no_worse(clinic, draft_outcomes, outcomes)
+
+      candidate = revision.plan.changed(change) else continue  // Its booking has moved since.
+      candidate_outcomes = score.outcomes(clinic, candidate, days)
+      match judge(clinic, outcomes, candidate_outcomes) {
+        :better => {
+          revision.plan = candidate
+          revision.kept += 1
+          outcomes = candidate_outcomes
+        }
+        :breaks_lunch => revision.rejected_for_lunch += 1
+        :no_better => {}
+      }
+    }
+
+    if revision.kept == kept_before { break }
+    round += 1
+  }
+
+  if score.keeps_lunch(clinic.lunch_limit, outcomes) { return revision }
+  Revision { plan: draft, rejected_for_lunch: revision.kept }
+}
+
+spec fn is_no_worse(clinic: Office, before: [Outcome], after: [Outcome]) -> Bool {
+  if score.keeps_lunch(clinic.lunch_limit, before) {
+    score.keeps_lunch(clinic.lunch_limit, after)
+      and score.cost(clinic, after) <= score.cost(clinic, before)
+  }
+}
+
+type Verdict = better | no_better | breaks_lunch
+
+// Compares the same days before and after a change.
+fn judge(clinic: Office, before: [Outcome], after: [Outcome]) -> Verdict {
+  claim if result is :better { is_no_worse(clinic, before, after) }
+
+  keeps_lunch = score.keeps_lunch(clinic.lunch_limit, after)
+  if not score.keeps_lunch(clinic.lunch_limit, before) {
+    is_closer = keeps_lunch or stayed_into_lunch(after) < stayed_into_lunch(before)
+    return if is_closer { :better } else { :no_better }
+  }
+
+  // If two patients leave equally late, moving either one saves no overtime yet. It still counts
+  // as progress, so that the other can be moved next.
+  saving = score.cost(clinic, before) - score.cost(clinic, after)
+  helps = is_worth_a_move(saving, before.size)
+    or (saving >= 0 and is_worth_a_move(stayed_late(before) - stayed_late(after), before.size))
+
+  if not helps { :no_better } else if keeps_lunch { :better } else { :breaks_lunch }
+}
+
+fn is_worth_a_move(minutes_saved: Int, day_count: Int) -> Bool {
+  minutes_saved > 0 and minutes_saved * days_per_minute_saved >= day_count
+}
+
+fn stayed_into_lunch(days: [Outcome]) -> Int { days.sum(outcome => outcome.stayed_into_lunch) }
+
+fn stayed_late(days: [Outcome]) -> Int {
+  days.sum(outcome => outcome.stayed_into_lunch + outcome.stayed_after_closing)
+}
+
+// Returns the changes that do better than the template on a sample of the days, best first.
+// `outcomes` are the template's own, for all of the days.
+fn promising_changes(
+  clinic: Office,
+  plan: Template,
+  days: [Luck],
+  outcomes: [Outcome],
+  round: Int,
+) -> List<Change> {
+  is_mending_lunch = not score.keeps_lunch(clinic.lunch_limit, outcomes)
+  chosen = if is_mending_lunch { worst_lunch_days(outcomes) } else { sample_days(days.size, round) }
+  sample = chosen.map(at => copy days[at])
+  to_beat = rank(clinic, chosen.map(at => outcomes[at]), is_mending_lunch)
+
+  var ranked = parallel.map(plan.possible_changes(), change => {
+    candidate = plan.changed(change) else panic("a possible change can be made")
+    (rank(clinic, score.outcomes(clinic, candidate, sample), is_mending_lunch), change)
+  })
+
+  ranked.retain(((its_rank, _)) => its_rank < to_beat)
+  ranked.sort_by(((its_rank, _)) => its_rank)
+  ranked.map(((_, change)) => change)
+}
+
+// Lower is better.
+fn rank(clinic: Office, days: [Outcome], is_mending_lunch: Bool) -> (Int, Int) {
+  cost = score.cost(clinic, days)
+  if is_mending_lunch { (stayed_into_lunch(days), cost) } else { (cost, stayed_late(days)) }
+}
+
+// Each round has its own sample, so a change that's unlucky on one gets another chance.
+fn sample_days(day_count: Int, round: Int) -> List<Int> {
+  List.filled_by(min(sample_size, day_count), offset => (round * sample_size + offset) % day_count)
+}
+
+// An ordinary sample could miss the few days that break a strict limit.
+fn worst_lunch_days(outcomes: [Outcome]) -> List<Int> {
+  var positions = List.filled_by(outcomes.size, at => at)
+  positions.sort_by(at => -outcomes[at].lunch_overrun)
+  positions.truncate(sample_size)
+  positions
+}

@@ -1,0 +1,87 @@
+import ./luck
+import ./samples
+
+fn one_chair(length: Str, lunch_limit: Str = "10 90%", weight: Int = 3) -> Office {
+  samples.short_day(
+    "chairs 1\nhygienists 0\novertime-weight {weight}\nvisit a\nstep look {length} dentist",
+    lunch_limit,
+  )
+}
+
+// Returns the revision, and how it does on the days that it was made for.
+fn revised(clinic: Office, bookings: Str, day_count: Size = 1) -> (Revision, List<Outcome>) {
+  draft = samples.bookings(clinic, bookings)
+  days = luck.draw_days(clinic, draft, 1, day_count)
+  revision = revise(clinic, draft, days)
+  outcomes = score.outcomes(clinic, revision.plan, days)
+  (revision, outcomes)
+}
+
+test "visits that are booked together are spread out until nobody waits or stays late" {
+  (_, outcomes) = revised(one_chair("20"), "09:00 a, 09:00 a, 09:00 a, 12:50 a, 12:50 a")
+  expect outcomes == [Outcome {}]
+}
+
+test "a draft that can't be bettered is left alone" {
+  clinic = one_chair("20")
+  (revision, _) = revised(clinic, "09:10 a, 10:00 a, 12:30 a")
+  expect revision == Revision { plan: samples.bookings(clinic, "09:10 a, 10:00 a, 12:30 a") }
+}
+
+test "a change that would cut waiting is rejected if it breaks the lunch limit" {
+  // The morning is exactly full. Working through lunch would cost nothing but for the limit.
+  draft = "09:00 a, 10:00 a, 12:00 a, 12:50 a, 12:50 a"
+  (strict, strict_outcomes) = revised(one_chair("60", "0 100%", weight: 0), draft)
+  expect strict.rejected_for_lunch > 0
+  expect strict_outcomes[0].lunch_overrun == 0 and strict_outcomes[0].waiting == 80
+
+  (lax, lax_outcomes) = revised(one_chair("60", "60 100%", weight: 0), draft)
+  expect lax.rejected_for_lunch == 0
+  expect lax_outcomes[0].lunch_overrun == 60 and lax_outcomes[0].waiting == 20
+}
+
+test "two patients who leave equally late are both moved" {
+  clinic = samples.short_day("chairs 2\nhygienists 2\nvisit a\nstep clean 30 hygienist")
+  (_, outcomes) = revised(clinic, each("10:50 a, 10:50 a", "12:50 a, 12:50 a"))
+  expect outcomes == [Outcome {}]
+}
+
+test "a draft that breaks a strict limit on only a few days is mended" {
+  clinic = one_chair("5-5-31", "0 100%", weight: 0)
+  draft = samples.bookings(clinic, "10:30 a")
+  before = score.outcomes(clinic, draft, luck.draw_days(clinic, draft, 1, 2000))
+  expect 0 < before.count(outcome => outcome.lunch_overrun > 0) < 15
+
+  (_, after) = revised(clinic, "10:30 a", 2000)
+  expect after.all(outcome => outcome.lunch_overrun == 0)
+}
+
+test "the revision has the same visits on the grid, keeps lunch and is no worse" (seed: u32) {
+  (clinic, draft) = samples.invented(seed)
+  days = luck.draw_days(clinic, draft, seed, 4)
+  plan = revise(clinic, draft, days).plan
+  expect plan.bookings.map(booking => booking.visit_type).sorted()
+    == draft.bookings.map(booking => booking.visit_type).sorted()
+  expect plan.bookings.all(booking => {
+    booking.start % 10 == 0 and (540 <= booking.start < 660 or 720 <= booking.start < 780)
+  })
+
+  before = score.outcomes(clinic, draft, days)
+  after = score.outcomes(clinic, plan, days)
+  expect score.keeps_lunch(clinic.lunch_limit, after)
+  if score.keeps_lunch(clinic.lunch_limit, before) {
+    expect score.cost(clinic, after) <= score.cost(clinic, before)
+  }
+}
+
+test "a draft comes back unchanged if no changes reach the lunch limit" {
+  // Only the afternoon could hold this visit, and no single shift lands on its one slot.
+  clinic = Office {
+    ..one_chair("200"),
+    hours: office.Hours { opens: 540, lunch_starts: 660, lunch_ends: 720, closes: 730, grid: 10 },
+  }
+
+  (revision, _) = revised(clinic, "09:10 a")
+  expect revision
+    == Revision { plan: samples.bookings(clinic, "09:10 a"), kept: 0, rejected_for_lunch: 1 }
+}
