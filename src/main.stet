@@ -8,6 +8,7 @@ import ./luck
 import ./office { Office }
 import ./office_file
 import ./report
+import ./search
 import ./template { Template }
 import ./timeline
 
@@ -18,8 +19,16 @@ type Days = Int where 1 <= it <= max_days
 
 // Rehearses a dental office's day, and adjusts its bookings to cut waiting and late finishes.
 type Command =
+  // improve the draft, and report on both
+  | revise(office: cli.File, draft: cli.File, ReviseOptions)
   | replay(office: cli.File, draft: cli.File, ReplayOptions)  // report on the draft as it stands
   | timeline(office: cli.File, draft: cli.File, TimelineOptions)  // show one rehearsed day in full
+
+data ReviseOptions {
+  days: Days = default_days,  // how many days to rehearse
+  seed: Int = 1,              // another seed gives other days
+  template_only: Bool,        // print just the revised template, in the form of a draft
+}
 
 data ReplayOptions {
   days: Days = default_days,  // how many days to rehearse
@@ -32,10 +41,11 @@ data TimelineOptions {
 }
 
 Command is cli.Cli
+ReviseOptions is cli.Cli
 ReplayOptions is cli.Cli
 TimelineOptions is cli.Cli
 
-type Failure = bad_input(Text) | write_failed(Text)
+type Failure = lunch_limit_not_met | bad_input(Text) | write_failed(Text)
 
 // Reads a file and parses it. Any complaint begins with the file's name.
 fn load<T: Owned>(file: cli.File, parse: fn(Str) -> T fails Mistake) -> T {
@@ -58,8 +68,24 @@ fn print(text: Str) {
   }
 }
 
+fn revise(clinic: Office, draft: Template, options: ReviseOptions) {
+  days = luck.draw_days(clinic, draft, options.seed, options.days)
+  revised = search.revise(clinic, draft, days)
+  if options.template_only {
+    print(revised.plan.file_text(clinic))
+  } else {
+    print(report.revision(clinic, draft, revised, days))
+  }
+
+  if not revised.keeps_lunch { fail Failure.lunch_limit_not_met }
+}
+
 fn run(command: Command) {
   match command {
+    :revise(office_path, draft_path, options) => {
+      (clinic, draft) = load_both(office_path, draft_path)
+      revise(clinic, draft, options)
+    }
     :replay(office_path, draft_path, options) => {
       (clinic, draft) = load_both(office_path, draft_path)
       print(report.replay(clinic, draft, luck.draw_days(clinic, draft, options.seed, options.days)))
@@ -81,6 +107,10 @@ fn main() -> u8 {
   command = cli.read<Command>("chairside") catch e { return cli.report(e) }
   run(command) catch failure {
     return match failure {
+      :lunch_limit_not_met => report_error(
+        1,
+        "no changes were found that meet the lunch limit, so the draft is unchanged",
+      )
       :bad_input(message) => report_error(2, message)
       :write_failed(message) => report_error(3, message)
     }

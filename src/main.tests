@@ -97,6 +97,64 @@ test "replay reports the waits, the overtime and the causes" with scenarios {
   })
 }
 
+test "revise prints the new template beside the draft" with scenarios {
+  with_files(() => {
+    write_file("draft", "09:00 cleaning\n09:30 cleaning\n12:50 exam\n")
+    expect run_command("revise office draft --days 3") == CommandResult {
+      stdout: """
+        Rehearsed 3 days of 3 visits. Lengths are averages, in minutes.
+        Kept 2 changes, and rejected 0 for breaking the lunch limit.
+
+        Time   Visit     Was    Wait  Mostly for
+        09:00  cleaning          1.0  the dentist to walk over
+        09:40  cleaning  09:30   0.0
+        12:40  exam      12:50   0.0
+
+        Expected                          Draft  Revised
+          Wait per patient                  2.0      0.3
+          Patients who wait over 15 min    0.0%     0.0%
+          Overtime                          4.0      0.0
+          Days with overtime             100.0%     0.0%
+          Lunch overrun                     0.0      0.0
+          Days at most 5 min into lunch  100.0%   100.0%
+
+        Waiting per day, by cause       Draft  Revised
+          For the dentist to walk over    1.0      1.0
+          For a sterile kit set           5.0      0.0
+
+        The draft keeps the lunch limit (at most 5 min into lunch on 100% of days).
+        The revised template keeps the lunch limit (at most 5 min into lunch on 100% of days).
+
+        """,
+    }
+  })
+}
+
+test "a revised template can be saved and used as the next draft" with scenarios {
+  with_files(() => {
+    revised = run_command("revise office draft --days 3 --template-only")
+    expect revised.exit_code == 0 and revised.stdout != crowded_draft
+    expect revised.stdout.lines().map(line => line[6..]).sorted()
+      == ["absent", "cleaning", "cleaning", "exam", "exam"]
+
+    write_file("revised", revised.stdout)
+    expect run_command("revise office revised --days 3 --template-only") == revised
+  })
+}
+
+test "a lunch limit that can't be met leaves the draft as it was, and exits with 1" with scenarios {
+  with_files(() => {
+    short_afternoon = fixed_office.replace("09:00-13:00", "09:00-12:10")
+    write_file("office", short_afternoon + "\nvisit implant\nstep drill 200 dentist")
+    write_file("draft", "09:10 implant\n")
+    expect run_command("revise office draft --days 3 --template-only") == CommandResult {
+      exit_code: 1,
+      stdout: "09:10 implant\n",
+      stderr: "chairside: no changes were found that meet the lunch limit, so the draft is unchanged\n",
+    }
+  })
+}
+
 test "bad input is refused, with its file and line" with scenarios {
   with_files(() => {
     write_file("off-grid", "09:00 exam\n09:05 exam\n")
@@ -116,7 +174,7 @@ test "a damaged office is refused or replayed, and never crashes" (position: u16
   if new_byte is some(byte) { damaged[index] = byte } else { damaged.truncate(index) }
   with_files(() => {
     write_file("office", damaged)
-    outcome = run_command("timeline office draft")
+    outcome = run_command("{each("timeline", "replay --days 2")} office draft")
     expect outcome.exit_code == if outcome.stdout.is_empty() { 2 } else { 0 }
   })
 }

@@ -6,6 +6,7 @@ import ./forecast { Forecast, Waiting }
 import ./luck { Luck }
 import ./office { Office }
 import ./score
+import ./search { Revision }
 import ./template { Booking, Template }
 
 // One template's figures, under a heading such as "Draft".
@@ -23,9 +24,28 @@ pub fn replay(clinic: Office, draft: Template, days: [Luck]) -> Text {
     bookings_table(clinic, draft, columns[0].forecast),
     summary_table(clinic, columns),
     causes_table(clinic, columns),
-    lunch_verdict(clinic, columns[0]),
+    lunch_verdict(clinic, "draft", columns[0]),
   ]
   sections.join("\n")
+}
+
+// Reports on a revision, beside its draft.
+pub fn revision(clinic: Office, draft: Template, revised: Revision, days: [Luck]) -> Text {
+  columns = [Column("Draft", clinic, draft, days), Column("Revised", clinic, revised.plan, days)]
+  sections = [
+    introduction(draft, days) + search_summary(revised),
+    revised_table(clinic, draft, revised.plan, columns[1].forecast),
+    summary_table(clinic, columns),
+    causes_table(clinic, columns),
+    lunch_verdict(clinic, "draft", columns[0])
+      + lunch_verdict(clinic, "revised template", columns[1]),
+  ]
+  sections.join("\n")
+}
+
+fn search_summary(revised: Revision) -> Text {
+  kept = revised.kept.with_noun("change", "changes")
+  "Kept {kept}, and rejected {revised.rejected_for_lunch} for breaking the lunch limit.\n"
 }
 
 fn introduction(plan: Template, days: [Luck]) -> Text {
@@ -40,6 +60,19 @@ fn bookings_table(clinic: Office, plan: Template, expected: Forecast) -> Text {
   }
 
   unicode.format_table(rows, [:left, :left, :right])
+}
+
+fn revised_table(clinic: Office, draft: Template, plan: Template, expected: Forecast) -> Text {
+  draft_times = plan.times_in(draft)
+  var rows: List<List<Text>> = [["Time", "Visit", "Was", "Wait", "Mostly for"]]
+  for visit, booking in plan.bookings {
+    was = if draft_times[visit] == booking.start { "" } else { clock.format(draft_times[visit]) }
+    rows.push(
+      booking_cells(clinic, booking) + [was] + waiting_cells(clinic, expected.by_booking[visit])
+    )
+  }
+
+  unicode.format_table(rows, [:left, :left, :left, :right])
 }
 
 fn booking_cells(clinic: Office, booking: Booking) -> List<Text> {
@@ -87,11 +120,11 @@ fn causes_table(clinic: Office, columns: [Column]) -> Text {
   }))
 }
 
-fn lunch_verdict(clinic: Office, column: Column) -> Text {
+fn lunch_verdict(clinic: Office, subject: Str, column: Column) -> Text {
   limit = clinic.lunch_limit
   verb = if score.keeps_lunch(limit, column.forecast.outcomes) { "keeps" } else { "breaks" }
   rule = "at most {limit.minutes} min into lunch on {limit.share}% of days"
-  "The {column.title.lower_ascii()} {verb} the lunch limit ({rule}).\n"
+  "The {subject} {verb} the lunch limit ({rule}).\n"
 }
 
 fn row(label: Str, columns: [Column], cell: fn(Forecast) -> Text) -> List<Text> {

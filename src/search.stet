@@ -15,6 +15,7 @@ const days_per_minute_saved = 10
 
 pub data Revision {
   plan: Template,
+  keeps_lunch: Bool = true,  // if not, `plan` is the draft
   kept: Int = 0,
   rejected_for_lunch: Int = 0,  // changes that would otherwise have been kept
 }
@@ -23,8 +24,9 @@ pub fn revise(clinic: Office, draft: Template, days: [Luck]) -> Revision {
   claim same_visits(result.plan, draft) and result.plan.hours == draft.hours
 
   // The manager is never handed a new template that breaks the lunch limit.
-  claim result.plan == draft
-    or score.keeps_lunch(clinic.lunch_limit, score.outcomes(clinic, result.plan, days))
+  claim result.keeps_lunch or result.plan == draft
+  claim result.keeps_lunch
+    == score.keeps_lunch(clinic.lunch_limit, score.outcomes(clinic, result.plan, days))
 
   // A draft that keeps the limit is never made worse.
   claim if score.keeps_lunch(clinic.lunch_limit, score.outcomes(clinic, draft, days)) {
@@ -61,7 +63,7 @@ pub fn revise(clinic: Office, draft: Template, days: [Luck]) -> Revision {
   }
 
   if score.keeps_lunch(clinic.lunch_limit, outcomes) { return revision }
-  Revision { plan: draft, rejected_for_lunch: revision.kept }
+  Revision { plan: draft, keeps_lunch: false, rejected_for_lunch: revision.kept }
 }
 
 spec fn is_no_worse(clinic: Office, before: [Outcome], after: [Outcome]) -> Bool {
@@ -102,8 +104,8 @@ fn stayed_late(days: [Outcome]) -> Int {
   days.sum(outcome => outcome.stayed_into_lunch + outcome.stayed_after_closing)
 }
 
-// Returns the changes that do better than the template on a sample of the days, best first.
-// `outcomes` are the template's own, for all of the days.
+// Returns the changes that do better than the template on a sample of the days, best first, and
+// the shorter move first in a tie. `outcomes` are the template's own, for all of the days.
 fn promising_changes(
   clinic: Office,
   plan: Template,
@@ -122,7 +124,7 @@ fn promising_changes(
   })
 
   ranked.retain(((its_rank, _)) => its_rank < to_beat)
-  ranked.sort_by(((its_rank, _)) => its_rank)
+  ranked.sort_by(((its_rank, change)) => (its_rank, change.distance(plan.hours)))
   ranked.map(((_, change)) => change)
 }
 

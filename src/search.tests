@@ -82,6 +82,9 @@ test "a draft comes back unchanged if no changes reach the lunch limit" {
   }
 
   (revision, _) = revised(clinic, "09:10 a")
-  expect revision
-    == Revision { plan: samples.bookings(clinic, "09:10 a"), kept: 0, rejected_for_lunch: 1 }
+  expect revision == Revision {
+    plan: samples.bookings(clinic, "09:10 a"),
+    keeps_lunch: false,
+    rejected_for_lunch: 1,
+  }
 }

@@ -72,7 +72,20 @@ pub spec fn same_visits(a: Template, b: Template) -> Bool {
 
 // A change names bookings by value and not by position, so it keeps its meaning after other
 // changes.
-pub type Change = shift(Booking, to: TimeOfDay) | swap(Booking, Booking)
+pub type Change = shift(Booking, to: TimeOfDay) | swap(Booking, Booking) | slide(Slide)
+
+// Shifts every booking from `first` to `last` together. That can make room in the middle of a
+// session, where moving any one of them would only crowd its neighbor.
+pub data Slide { first: TimeOfDay, last: TimeOfDay, is_later: Bool }
+
+// How far the change moves a booking.
+pub fn Change.distance(self, hours: Hours) -> Int {
+  match self {
+    :shift(booking, to) => (to - booking.start).abs()
+    :swap(first, second) => (first.start - second.start).abs()
+    :slide(_) => hours.grid
+  }
+}
 
 // Returns the template after a change, or none if the change is to a booking that isn't there, or
 // would leave the grid.
@@ -89,14 +102,23 @@ pub fn Template.changed(self, change: Change) -> Template? {
       bookings[try @bookings.find(first)].start = second.start
       bookings[try @bookings.find(second)].start = first.start
     }
+    :slide(slide) => {
+      minutes = if slide.is_later { @hours.grid } else { -@hours.grid }
+      for edit booking in bookings {
+        if slide.first <= booking.start <= slide.last {
+          if not @hours.is_slot(booking.start + minutes) { return none }
+          booking.start += minutes
+        }
+      }
+    }
   }
 
   put_in_order(edit bookings)
   Template { hours: @hours, bookings }
 }
 
-// Returns the changes that are worth trying: every swap that makes a difference, and each booking's
-// shifts by 1, 2, 4, 8 or more slots either way. A shift may cross lunch.
+// Returns the changes that are worth trying: slides, every swap that makes a difference, and each
+// booking's shifts by 1, 2, 4, 8 or more slots either way. A shift may cross lunch.
 pub fn Template.possible_changes(self) -> List<Change> {
   slots = @hours.slots()
   var distinct = @bookings
@@ -119,5 +141,43 @@ pub fn Template.possible_changes(self) -> List<Change> {
     }
   }
 
-  changes
+  changes + @possible_slides().map(slide => Change.slide(slide))
+}
+
+// Returns each way to move two or more booked times in a row by one slot, within their session.
+fn Template.possible_slides(self) -> List<Slide> {
+  var times = @bookings.map(booking => booking.start)
+  times.dedup()
+
+  var slides = List<Slide>()
+  for at, first in times {
+    for last in times[at + 1..] {
+      if first < @hours.lunch_starts <= last { break }
+      if @hours.is_slot(first - @hours.grid) { slides.push(Slide { first, last, is_later: false }) }
+      if @hours.is_slot(last + @hours.grid) { slides.push(Slide { first, last, is_later: true }) }
+    }
+  }
+
+  slides
+}
+
+// Returns, for each booking, the time that it had in a draft with the same visits. Visits of one
+// type are interchangeable, so as many as possible count as unmoved, and the rest are paired in
+// order.
+pub fn Template.times_in(self, draft: Template) -> List<TimeOfDay> {
+  var unclaimed = draft.bookings
+  var is_unmoved = List<Bool>()
+  for booking in @bookings {
+    found = unclaimed.find(booking)
+    if found is some(at) { _ = unclaimed.remove(at) }
+    is_unmoved.push(found is not none)
+  }
+
+  List.filled_by(@bookings.size, visit => {
+    booking = @bookings[visit]
+    if is_unmoved[visit] { return booking.start }
+    at = unclaimed.find_where(other => other.visit_type == booking.visit_type)
+      else panic("the draft has the same visits")
+    unclaimed.remove(at).start
+  })
 }

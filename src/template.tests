@@ -64,10 +64,21 @@ test "a change can't leave the grid, or move a booking that isn't there" {
   expect draft.changed(:swap(exam_at(540), treatment_at(610))) is none
 }
 
+test "a slide moves a run of bookings by one slot, but never into lunch" {
+  clinic = two_types()
+  draft = samples.bookings(clinic, "09:00 exam, 09:30 exam, 10:00 exam, 10:50 exam, 12:10 exam")
+  expect draft.changed(:slide(Slide { first: 570, last: 600, is_later: true }))
+    == samples.bookings(clinic, "09:00 exam, 09:40 exam, 10:10 exam, 10:50 exam, 12:10 exam")
+  expect draft.changed(:slide(Slide { first: 600, last: 650, is_later: false }))
+    == samples.bookings(clinic, "09:00 exam, 09:30 exam, 09:50 exam, 10:40 exam, 12:10 exam")
+  expect draft.changed(:slide(Slide { first: 600, last: 650, is_later: true })) is none
+  expect draft.changed(:slide(Slide { first: 540, last: 570, is_later: false })) is none
+}
+
 test "shifts go in doubling steps, and skip lunch" {
   draft = samples.bookings(two_types(), "10:50 exam, 10:50 exam")
   times = draft.possible_changes().map(change => {
-    if change is :shift(_, to) { clock.format(to) } else { "a swap" }
+    if change is :shift(_, to) { clock.format(to) } else { "not a shift" }
   })
 
   expect times.sorted() == ["09:30", "10:10", "10:30", "10:40", "12:00", "12:10", "12:30"]
@@ -78,4 +89,11 @@ test "every possible change can be made, and makes a difference" (seed: u32) {
   for change in draft.possible_changes() {
     expect draft.changed(change) is some(after) and after != draft
   }
+}
+
+test "a booking that's in both templates counts as unmoved" {
+  clinic = two_types()
+  draft = samples.bookings(clinic, "09:00 exam, 09:30 exam, 09:30 exam, 10:00 根管治療")
+  moved = samples.bookings(clinic, "09:00 根管治療, 09:30 exam, 10:00 exam, 12:00 exam")
+  expect moved.times_in(draft).map(clock.format) == ["10:00", "09:30", "09:00", "09:30"]
 }
