@@ -37,6 +37,23 @@ pub fn draw_days(
   List.filled_by(count, offset => draw(clinic, plan, seed, first + offset))
 }
 
+// Returns the same day, but with nobody late.
+pub fn Luck.on_time(self) -> Luck {
+  by_type =
+    @by_type.map(patients => patients.map(patient => PatientLuck { ..patient, lateness: 0 }))
+  Luck { by_type }
+}
+
+// Returns the same day, but with every step taking its usual length.
+pub fn Luck.at_usual_lengths(self, clinic: Office) -> Luck {
+  by_type = List.filled_by(@by_type.size, visit_type => {
+    lengths = clinic.visit_types[visit_type].steps.map(step => step.length.usual)
+    @by_type[visit_type].map(patient => PatientLuck { ..patient, lengths })
+  })
+
+  Luck { by_type }
+}
+
 fn draw_patient(edit rng: Rng, visit: VisitType) -> PatientLuck {
   PatientLuck {
     comes: not happens(edit rng, visit.missed),

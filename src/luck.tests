@@ -46,3 +46,14 @@ test "luck depends on the seed and the day, but not on the booked times" {
   expect draw(clinic, plan, 1, 1) != draw(clinic, plan, 1, 2)
   expect draw(clinic, plan, 1, 1) != draw(clinic, plan, 2, 1)
 }
+
+test "taking away lateness or varying lengths leaves the rest of a day's luck" (seed: u32) {
+  clinic = unreliable_patients()
+  day = draw(clinic, samples.bookings(clinic, "09:00 exam, 09:10 filling"), seed, 1)
+  for (visit_type, usual) in [(0, 5), (1, 20)] {
+    drawn = day.by_type[visit_type][0]
+    expect day.on_time().by_type[visit_type] == [PatientLuck { ..drawn, lateness: 0 }]
+    expect day.at_usual_lengths(clinic).by_type[visit_type]
+      == [PatientLuck { ..drawn, lengths: [usual] }]
+  }
+}

@@ -74,7 +74,8 @@ fn revise(clinic: Office, draft: Template, options: ReviseOptions) {
   if options.template_only {
     print(revised.plan.file_text(clinic))
   } else {
-    print(report.revision(clinic, draft, revised, days))
+    unseen_days = luck.draw_days(clinic, draft, options.seed, options.days, first: options.days + 1)
+    print(report.revision(clinic, draft, revised, days, unseen_days))
   }
 
   if not revised.keeps_lunch { fail Failure.lunch_limit_not_met }

@@ -90,6 +90,16 @@ test "replay reports the waits, the overtime and the causes" with scenarios {
           For the dentist to walk over    2.0
           For the dentist                 2.0
 
+        If nobody came late               Draft
+          Wait per patient                  6.8
+          Overtime                          2.0
+          Days at most 5 min into lunch  100.0%
+
+        If each step took its usual time   Draft
+          Wait per patient                   7.3
+          Overtime                           4.0
+          Days at most 5 min into lunch   100.0%
+
         The draft keeps the lunch limit (at most 5 min into lunch on 100% of days).
 
         """,
@@ -121,6 +131,21 @@ test "revise prints the new template beside the draft" with scenarios {
         Waiting per day, by cause       Draft  Revised
           For the dentist to walk over    1.0      1.0
           For a sterile kit set           5.0      0.0
+
+        If nobody came late               Draft  Revised
+          Wait per patient                  2.0      0.3
+          Overtime                          2.0      0.0
+          Days at most 5 min into lunch  100.0%   100.0%
+
+        If each step took its usual time   Draft  Revised
+          Wait per patient                   2.0      0.3
+          Overtime                           4.0      0.0
+          Days at most 5 min into lunch   100.0%   100.0%
+
+        On days that the search didn't see   Draft  Revised
+          Wait per patient                     2.0      0.3
+          Overtime                             4.0      0.0
+          Days at most 5 min into lunch     100.0%   100.0%
 
         The draft keeps the lunch limit (at most 5 min into lunch on 100% of days).
         The revised template keeps the lunch limit (at most 5 min into lunch on 100% of days).

@@ -4,16 +4,16 @@ import ./clock
 import ./day { Cause }
 import ./forecast { Forecast, Waiting }
 import ./luck { Luck }
-import ./office { Office }
-import ./score
+import ./office { LunchLimit, Office }
+import ./score { Outcome }
 import ./search { Revision }
 import ./template { Booking, Template }
 
 // One template's figures, under a heading such as "Draft".
-type Column { title: Text, forecast: Forecast }
+type Column { title: Text, plan: Template, forecast: Forecast }
 
 fn Column.new(title: Str, clinic: Office, plan: Template, days: [Luck]) -> Column {
-  Column { title, forecast: forecast.rehearse(clinic, plan, days) }
+  Column { title, plan, forecast: forecast.rehearse(clinic, plan, days) }
 }
 
 // Reports on a draft as it stands.
@@ -24,19 +24,29 @@ pub fn replay(clinic: Office, draft: Template, days: [Luck]) -> Text {
     bookings_table(clinic, draft, columns[0].forecast),
     summary_table(clinic, columns),
     causes_table(clinic, columns),
+    what_if_tables(clinic, columns, days),
     lunch_verdict(clinic, "draft", columns[0]),
   ]
   sections.join("\n")
 }
 
-// Reports on a revision, beside its draft.
-pub fn revision(clinic: Office, draft: Template, revised: Revision, days: [Luck]) -> Text {
+// Reports on a revision, beside its draft. The search has fitted the revision to `days`, which
+// flatters it a little, so it's also tried on `unseen_days`.
+pub fn revision(
+  clinic: Office,
+  draft: Template,
+  revised: Revision,
+  days: [Luck],
+  unseen_days: [Luck],
+) -> Text {
   columns = [Column("Draft", clinic, draft, days), Column("Revised", clinic, revised.plan, days)]
   sections = [
     introduction(draft, days) + search_summary(revised),
     revised_table(clinic, draft, revised.plan, columns[1].forecast),
     summary_table(clinic, columns),
     causes_table(clinic, columns),
+    what_if_tables(clinic, columns, days),
+    other_days_table("On days that the search didn't see", clinic, columns, unseen_days),
     lunch_verdict(clinic, "draft", columns[0])
       + lunch_verdict(clinic, "revised template", columns[1]),
   ]
@@ -85,23 +95,52 @@ fn waiting_cells(clinic: Office, waiting: Waiting) -> List<Text> {
 }
 
 fn summary_table(clinic: Office, columns: [Column]) -> Text {
-  limit = clinic.lunch_limit
   comparison("Expected", columns, [
-    row("Wait per patient", columns, f => average(f.everyone.minutes(), f.everyone.patients)),
-    row("Patients who wait over {forecast.long_wait_minutes} min", columns, f => {
-      percent(f.everyone.long_waits, f.everyone.patients)
+    wait_row(columns),
+    row("Patients who wait over {forecast.long_wait_minutes} min", columns, expected => {
+      percent(expected.everyone.long_waits, expected.everyone.patients)
     }),
-    row("Overtime", columns, f => average(f.outcomes.sum(o => o.overtime), f.outcomes.size)),
-    row("Days with overtime", columns, f => {
-      percent(f.outcomes.count(o => o.overtime > 0), f.outcomes.size)
+    daily_row("Overtime", columns, outcome => outcome.overtime),
+    row("Days with overtime", columns, expected => {
+      percent(expected.outcomes.count(outcome => outcome.overtime > 0), expected.outcomes.size)
     }),
-    row("Lunch overrun", columns, f => {
-      average(f.outcomes.sum(o => o.lunch_overrun), f.outcomes.size)
-    }),
-    row("Days at most {limit.minutes} min into lunch", columns, f => {
-      percent(score.days_within(limit, f.outcomes), f.outcomes.size)
-    }),
+    daily_row("Lunch overrun", columns, outcome => outcome.lunch_overrun),
+    lunch_limit_row(clinic.lunch_limit, columns),
   ])
+}
+
+// Shows how much of the delay is down to chance, by replaying the same days without it.
+fn what_if_tables(clinic: Office, columns: [Column], days: [Luck]) -> Text {
+  on_time =
+    other_days_table("If nobody came late", clinic, columns, days.map(luck => luck.on_time()))
+  usual_days = days.map(luck => luck.at_usual_lengths(clinic))
+  on_time + "\n" + other_days_table("If each step took its usual time", clinic, columns, usual_days)
+}
+
+// Gives the main figures for the same templates on other days.
+fn other_days_table(heading: Str, clinic: Office, originals: [Column], days: [Luck]) -> Text {
+  columns = originals.map(column => Column(column.title, clinic, column.plan, days))
+  comparison(heading, columns, [
+    wait_row(columns),
+    daily_row("Overtime", columns, outcome => outcome.overtime),
+    lunch_limit_row(clinic.lunch_limit, columns),
+  ])
+}
+
+fn wait_row(columns: [Column]) -> List<Text> {
+  row("Wait per patient", columns, expected => {
+    average(expected.everyone.minutes(), expected.everyone.patients)
+  })
+}
+
+fn daily_row(label: Str, columns: [Column], minutes: fn(Outcome) -> Int) -> List<Text> {
+  row(label, columns, expected => average(expected.outcomes.sum(minutes), expected.outcomes.size))
+}
+
+fn lunch_limit_row(limit: LunchLimit, columns: [Column]) -> List<Text> {
+  row("Days at most {limit.minutes} min into lunch", columns, expected => {
+    percent(score.days_within(limit, expected.outcomes), expected.outcomes.size)
+  })
 }
 
 // Lists the causes that anyone waited for, with the last column's worst first.
@@ -114,8 +153,8 @@ fn causes_table(clinic: Office, columns: [Column]) -> Text {
   if causes.is_empty() { return "Nobody waited.\n" }
   causes.sort_by(cause => -columns[columns.size - 1].forecast.everyone.minutes_for(cause))
   comparison("Waiting per day, by cause", columns, causes.map(cause => {
-    row("For {cause.describe(clinic)}", columns, f => {
-      average(f.everyone.minutes_for(cause), f.outcomes.size)
+    row("For {cause.describe(clinic)}", columns, expected => {
+      average(expected.everyone.minutes_for(cause), expected.outcomes.size)
     })
   }))
 }
