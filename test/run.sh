@@ -25,6 +25,32 @@ draft=$examples/draft.txt
 expect_exit 0 "$PROGRAM" timeline "$office" "$draft" --day 3
 expect_text out '09:30 checkup: '
 
+# Prints the last figure of the first row with this label.
+figure() { awk -v label="  $1  " 'index($0, label) == 1 { print $NF + 0; exit }' out; }
+
+expect_below() {
+  awk "BEGIN { exit !($2 < $3) }" || { echo "expected $1 to be below $3, but got $2"; exit 1; }
+}
+
+visits() { awk '/^[0-9]/ { print $2 }' "$1" | sort; }
+
+# The example's draft has waits of 8 minutes and 11 of overtime, and breaks the lunch limit.
+expect_exit 0 "$PROGRAM" replay "$office" "$draft"
+expect_text out 'The draft breaks the lunch limit'
+
+expect_exit 0 "$PROGRAM" revise "$office" "$draft"
+expect_text out 'The revised template keeps the lunch limit'
+wait=$(figure 'Wait per patient')
+expect_below 'the wait' "$wait" 4.5
+expect_below 'the overtime' "$(figure Overtime)" 3
+
+# The saved template has the draft's visits, and replays to the figure that was promised.
+"$PROGRAM" revise "$office" "$draft" --template-only > revised
+[ "$(visits revised)" = "$(visits "$draft")" ]
+expect_exit 0 "$PROGRAM" replay "$office" revised
+expect_text out 'The draft keeps the lunch limit'
+[ "$(figure 'Wait per patient')" = "$wait" ]
+
 expect_exit 2 "$PROGRAM" timeline "$office" missing
 expect_text err 'no such file or folder'
 

@@ -1,0 +1,8 @@
+#!/bin/sh
+# Revises the example on the most days that are allowed, with the built program, $PROGRAM.
+# It takes about two minutes and 700 MB.
+set -eu
+
+examples=$(dirname "$0")/../examples
+report=$("$PROGRAM" revise "$examples/office.txt" "$examples/draft.txt" --days 100000)
+echo "$report" | grep '^The revised template keeps the lunch limit'

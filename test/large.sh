@@ -1,0 +1,32 @@
+#!/bin/sh
+# Runs the built program, $PROGRAM, at the ends of its ranges.
+set -eu
+
+examples=$(dirname "$0")/../examples
+
+"$PROGRAM" replay "$examples/office.txt" "$examples/draft.txt" --days 100000 > out
+grep -q '^Rehearsed 100,000 days of 28 visits' out
+
+# A hundred days' visits in one day, which runs far past midnight.
+for _ in $(seq 100); do cat "$examples/draft.txt"; done > crowded
+"$PROGRAM" timeline "$examples/office.txt" crowded --day 100000 > out
+[ "$(grep -c '^[0-9]' out)" = 2800 ]
+
+cat > largest <<'END'
+hours 00:00-24:00
+lunch 12:00-12:01
+lunch-limit 1440 100%
+grid 1
+chairs 1000
+hygienists 1000
+walk 1440
+turnover 1440
+overtime-weight 1000
+set kit count 1000 sterilize 1440
+visit long
+  late 100% 1-720-1440
+  step all-day 1-1440-1440 both kit
+END
+printf '12:01 long\n23:59 long\n23:59 long\n' > draft
+"$PROGRAM" revise largest draft --seed -9223372036854775808 > out
+grep -q '^The revised template keeps the lunch limit' out
