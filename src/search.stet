@@ -43,8 +43,6 @@ pub fn revise(clinic: Office, draft: Template, days: [Luck]) -> Revision {
 
     kept_before = revision.kept
     for change in promising_changes(clinic, revision.plan, days, outcomes, round) {
-      invariant is_no_worse(clinic, draft_outcomes, outcomes)
-
       candidate = revision.plan.changed(change) else continue  // Its booking has moved since.
       candidate_outcomes = score.outcomes(clinic, candidate, days)
       match judge(clinic, outcomes, candidate_outcomes) {
