@@ -70,6 +70,10 @@ pub fn Hours.is_slot(self, time: Int) -> Bool {
     @opens <= time < @closes and not (@lunch_starts <= time < @lunch_ends)
   }
 
+  // Every slot is a whole number of grid steps into its session.
+  claim if result and time < @lunch_starts { (time - @opens) % @grid == 0 }
+  claim if result and time >= @lunch_ends { (time - @lunch_ends) % @grid == 0 }
+
   if time < @lunch_starts {
     time >= @opens and (time - @opens) % @grid == 0
   } else {
