@@ -19,3 +19,22 @@
 5. A change that breaks the lunch limit is rejected: I get a template that keeps it, or my own draft.
 6. If my draft keeps the lunch limit, the revision is never worse than it on the same days.
 7. Every patient who comes gets every step of their visit, and each minute they wait has one cause.
+
+## Other rules
+- Patients never come early, and are seen however late they come, even in lunch or after closing.
+- A patient is seated when a chair and all of the visit's sets are ready together, staff or no staff.
+- A visit has one set of each kind that it names, until the end of the last step that names it.
+- Whatever comes free goes to the earliest booking that can use it at once. Nothing is held back for
+  a patient who can't start yet. At one booked time, the type that's first in the office's file wins.
+- Hygienists are interchangeable, and may change between steps. Sterilizing and wiping need no staff.
+- The dentist walks to the day's first chair too. For a `both` step, the hygienist waits meanwhile.
+- Lengths follow a triangular distribution that peaks at the usual length.
+- A wait runs from arrival, in the lobby or in the chair. A patient's own lateness isn't waiting.
+- A minute of waiting is put down to the first thing that's lacking: a chair before a set, and the
+  dentist before a hygienist. That's the immediate cause, so a slow dentist can show up as full chairs.
+- A morning patient is one who's booked before lunch. Times after midnight print as 24:30 and so on.
+- A visit may be moved anywhere in the day, even across lunch.
+- Within the lunch limit, a change is kept if it saves a tenth of a minute a day. If it costs nothing,
+  it may instead save that much of patients' time in lunch or after closing.
+- Percentages in a report are rounded down, so a missed lunch limit never looks met.
+- Full-width digits, signs and spaces are read as the ordinary ones. An empty draft is refused.
