@@ -16,13 +16,30 @@ pub data Outcome {
   stayed_after_closing: Int = 0,
 }
 
-pub fn Outcome.of(plan: Template, record: Day) -> Outcome {
-  // No morning patient is there for longer into lunch than the overrun says.
-  claim every stay in record.stays {
-    if is_morning(plan, stay) { stay.left <= plan.hours.lunch_starts + result.lunch_overrun }
-  }
+// Whether `overrun` is how long after `time` the last of these patients left, or 0 if all had gone.
+pub spec fn is_overrun(overrun: Int, time: Int, stays: [Stay]) -> Bool {
+  overrun >= 0
+    and (every stay in stays { stay.left <= time + overrun })
+    and (overrun == 0 or any stay in stays { stay.left == time + overrun })
+}
 
-  claim every stay in record.stays { stay.left <= plan.hours.closes + result.overtime }
+// The stays of the patients who were booked before lunch, whenever they came. The code has its own
+// test for that, so that one slip can't change both.
+pub spec fn morning_stays(plan: Template, record: Day) -> [Stay] {
+  record.stays.filter(stay => {
+    plan.bookings.get(stay.visit) is some(booking) and booking.start < plan.hours.lunch_starts
+  })
+}
+
+// Whether these are exactly the day's waiting and late finishes.
+pub spec fn is_outcome_of(outcome: Outcome, plan: Template, record: Day) -> Bool {
+  outcome.waiting == record.waits.sum(wait => wait.until - wait.from)
+    and is_overrun(outcome.lunch_overrun, plan.hours.lunch_starts, morning_stays(plan, record))
+    and is_overrun(outcome.overtime, plan.hours.closes, record.stays)
+}
+
+pub fn Outcome.of(plan: Template, record: Day) -> Outcome {
+  claim is_outcome_of(result, plan, record)
 
   var outcome = Outcome { waiting: record.waits.sum(wait => wait.until - wait.from) }
   for stay in record.stays {
@@ -49,6 +66,12 @@ fn is_morning(plan: Template, stay: Stay) -> Bool {
 
 // Replays the template on each of the days.
 pub fn outcomes(clinic: Office, plan: Template, days: [Luck]) -> List<Outcome> {
+  // Each day is counted once, by its own replay of this template.
+  claim result.size == days.size
+  claim every at, luck in days {
+    if day.replay(clinic, plan, luck) returns record { is_outcome_of(result[at], plan, record) }
+  }
+
   parallel.map(days, luck => Outcome.of(plan, day.replay(clinic, plan, luck)))
 }
 
@@ -67,6 +90,12 @@ pub fn keeps_lunch(limit: LunchLimit, days: [Outcome]) -> Bool {
 
 // The total that the search tries to lower. Running into lunch is a late finish too.
 pub fn cost(clinic: Office, days: [Outcome]) -> Int {
+  // Every minute of waiting counts once, and every minute of a late finish by the office's weight.
+  claim result
+    == days.sum(outcome => outcome.waiting)
+      + clinic.overtime_weight * days.sum(outcome => outcome.lunch_overrun)
+      + clinic.overtime_weight * days.sum(outcome => outcome.overtime)
+
   days.sum(outcome => {
     outcome.waiting + clinic.overtime_weight * (outcome.lunch_overrun + outcome.overtime)
   })

@@ -40,3 +40,19 @@ test "the lunch limit may be met exactly, but isn't rounded" {
   expect not keeps_lunch(LunchLimit { minutes: 0, share: 100 }, overruns([0, 0, 1]))
   expect keeps_lunch(LunchLimit { minutes: 0, share: 0 }, overruns([60]))
 }
+
+test "a morning patient is one who's booked before lunch, however late they come" {
+  clinic = samples.short_day("chairs 1\nhygienists 0\nvisit a\nlate 100% 15\nstep look 5 dentist")
+  (booking, overrun) = each(("10:40 a", 0), ("10:50 a", 10), ("12:00 a", 0))
+  plan = samples.bookings(clinic, booking)
+  expect outcomes(clinic, plan, [luck.draw(clinic, plan, 1, 1)])
+    == [Outcome { lunch_overrun: overrun, stayed_into_lunch: overrun }]
+}
+
+test "a morning patient who comes after closing runs over both lunch and closing" {
+  clinic = samples.short_day("chairs 1\nhygienists 0\nvisit a\nlate 100% 140\nstep look 5 dentist")
+  plan = samples.bookings(clinic, "10:50 a")
+  expect outcomes(clinic, plan, [luck.draw(clinic, plan, 1, 1)]) == [
+    Outcome { lunch_overrun: 135, overtime: 15, stayed_into_lunch: 135, stayed_after_closing: 15 },
+  ]
+}
