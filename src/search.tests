@@ -88,3 +88,48 @@ test "a draft comes back unchanged if no changes reach the lunch limit" {
     rejected_for_lunch: 1,
   }
 }
+
+test "two visits are swapped when moving either one alone would do harm" {
+  // There's one slot in each session, and only the afternoon has room for the long visit.
+  clinic = Office {
+    ..samples.short_day(
+      "chairs 1\nhygienists 0\nvisit long\nstep a 60 dentist\nvisit short\nstep a 55 dentist",
+      lunch_limit: "60 100%",
+    ),
+    hours: office.Hours { opens: 540, lunch_starts: 595, lunch_ends: 720, closes: 780, grid: 60 },
+  }
+
+  (revision, _) = revised(clinic, "09:00 long, 12:00 short")
+  expect revision == Revision { plan: samples.bookings(clinic, "09:00 short, 12:00 long"), kept: 1 }
+}
+
+test "a run of bookings slides when moving any one alone would only crowd its neighbor" {
+  // The last visit ends 10 minutes after closing, and the only room is at the start of the session.
+  clinic = Office {
+    ..one_chair("20", "0 100%", weight: 1),
+    hours: office.Hours { opens: 540, lunch_starts: 550, lunch_ends: 720, closes: 780, grid: 10 },
+  }
+
+  (revision, _) = revised(clinic, "12:10 a, 12:30 a, 12:50 a")
+  expect revision
+    == Revision { plan: samples.bookings(clinic, "12:00 a, 12:20 a, 12:40 a"), kept: 1 }
+}
+
+// Sums up a day in which these minutes were lost.
+fn lost(waiting: Int, stayed_after_closing: Int = 0) -> Outcome {
+  Outcome { waiting, stayed_after_closing }
+}
+
+test "a change is kept if it saves a tenth of a minute a day, and not if it saves less" {
+  clinic = one_chair("20")
+  others = List.filled(19, lost(0))
+  before = others + [lost(5, 5)]
+  (last_day, verdict) = each(
+    (lost(3, 5), Verdict.better),
+    (lost(4, 5), Verdict.no_better),
+    (lost(5, 3), Verdict.better),
+    (lost(5, 4), Verdict.no_better),
+    (lost(6, 0), Verdict.no_better),
+  )
+  expect judge(clinic, before, others + [last_day]) == verdict
+}

@@ -97,3 +97,34 @@ test "a booking that's in both templates counts as unmoved" {
   moved = samples.bookings(clinic, "09:00 根管治療, 09:30 exam, 10:00 exam, 12:00 exam")
   expect moved.times_in(draft).map(clock.format) == ["10:00", "09:30", "09:00", "09:30"]
 }
+
+test "every two bookings that differ in both time and type are offered as a swap" (seed: u32) {
+  (_, draft) = samples.invented(seed)
+  changes = draft.possible_changes()
+  for at, first in draft.bookings {
+    for second in draft.bookings[at + 1..] {
+      differ = first.start != second.start and first.visit_type != second.visit_type
+      expect changes.count(change => change == :swap(first, second)) == if differ { 1 } else { 0 }
+    }
+  }
+}
+
+test "each run of bookings within a session is offered as a slide, each way that has room" {
+  draft = samples.bookings(
+    two_types(),
+    "09:00 exam, 09:30 exam, 09:30 根管治療, 10:00 exam, 12:10 exam, 12:50 exam",
+  )
+  slides = draft.possible_changes().filter_map(change => {
+    :slide(slide) = change else return none
+    direction = if slide.is_later { "later" } else { "earlier" }
+    "{clock.format(slide.first)}-{clock.format(slide.last)} {direction}"
+  })
+
+  expect slides.sorted() == [
+    "09:00-09:30 later",
+    "09:00-10:00 later",
+    "09:30-10:00 earlier",
+    "09:30-10:00 later",
+    "12:10-12:50 earlier",
+  ]
+}
