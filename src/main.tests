@@ -1,5 +1,6 @@
 // These tests run the real main on a simulated machine.
 import server/scenarios { CommandResult, run_command, start_command, write_file }
+import ./clock
 
 // Nothing here is left to chance, so every figure below can be worked out by hand.
 const fixed_office = """
@@ -152,6 +153,105 @@ test "revise prints the new template beside the draft" with scenarios {
 
         """,
     }
+  })
+}
+
+// The draft's one visit always runs past closing, by as much as the day's luck has it.
+const chancy_office = """
+  hours 09:00-13:00
+  lunch 11:00-12:00
+  lunch-limit 0 100%
+  grid 10
+  chairs 1
+  hygienists 0
+  visit surgery
+    step cut 250-300-900 dentist
+  """
+
+const chancy_draft = "12:50 surgery\n"
+
+fn with_chancy_files(scene: fn()) {
+  with_files(() => {
+    write_file("office", chancy_office)
+    write_file("draft", chancy_draft)
+    scene()
+  })
+}
+
+// How long the surgery takes on one numbered day.
+fn surgery_length(seed: Int, day_number: Int) -> Int {
+  clinic = office_file.parse(chancy_office)
+  luck.draw(clinic, template.parse(clinic, chancy_draft), seed, day_number).by_type[0][0].lengths[0]
+}
+
+// The average of how long the surgery runs past `minutes` on two days in a row, as a report has it.
+fn average_beyond(minutes: Int, seed: Int, first_day: Int) -> Text {
+  total = surgery_length(seed, first_day) + surgery_length(seed, first_day + 1) - 2 * minutes
+  "{total / 2}.{total % 2 * 5}"
+}
+
+// Returns the figures in the first row with this label that follows the heading.
+fn figures(output: Str, heading: Str, label: Str) -> List<Text> {
+  (_, some(table)) = output.cut_text("\n{heading}") else panic("there's no such table")
+  (_, some(rest)) = table.cut_text("\n  {label}  ") else panic("there's no such row")
+  rest.cut('\n').0.words().map(word => "{word}")
+}
+
+test "timeline shows the day that --seed and --day name" (seed: Int, day_number: Days)
+    with scenarios {
+  with_chancy_files(() => {
+    leaves = clock.format(770 + surgery_length(seed, day_number))
+    expect run_command("timeline office draft --seed {seed} --day {day_number}").stdout
+      == "12:50 surgery: on time, chair 1\n  12:50-{leaves}  cut (dentist)\n"
+  })
+}
+
+test "replay rehearses the first days of its --seed" (seed: Int) with scenarios {
+  with_chancy_files(() => {
+    output = run_command("replay office draft --days 2 --seed {seed}").stdout
+    expect figures(output, "Expected", "Overtime") == [average_beyond(10, seed, 1)]
+    expect figures(output, "If nobody came late", "Overtime") == [average_beyond(10, seed, 1)]
+    expect figures(output, "If each step took its usual time", "Overtime") == ["290.0"]
+  })
+}
+
+test "revise searches the first days of its --seed, and tries the result on the next" (seed: Int)
+    with scenarios {
+  with_chancy_files(() => {
+    // The morning is too short for it, so the visit ends up at 12:00, an hour before closing.
+    output = run_command("revise office draft --days 2 --seed {seed}").stdout
+    expect figures(output, "Expected", "Overtime")
+      == [average_beyond(10, seed, 1), average_beyond(60, seed, 1)]
+    expect figures(output, "On days that the search didn't see", "Overtime")
+      == [average_beyond(10, seed, 3), average_beyond(60, seed, 3)]
+  })
+}
+
+test "a command with no options uses seed 1, and day 1 or 1,000 days" with scenarios {
+  with_chancy_files(() => {
+    (command, defaults) = each(
+      ("timeline", "--seed 1 --day 1"),
+      ("replay", "--seed 1 --days 1000"),
+      ("revise", "--seed 1 --days 1000"),
+    )
+    plain = run_command("{command} office draft")
+    expect plain.exit_code == 0 and plain == run_command("{command} office draft {defaults}")
+  })
+}
+
+test "revise chooses its template by the days that it reports on" (seed: Int) with scenarios {
+  with_chancy_files(() => {
+    // How far apart two visits have to be depends on how long the first takes on those days.
+    office_text = chancy_office.replace("250-300-900", "1-1-110")
+    draft_text = "09:00 surgery\n09:00 surgery\n"
+    write_file("office", office_text)
+    write_file("draft", draft_text)
+
+    clinic = office_file.parse(office_text)
+    draft = template.parse(clinic, draft_text)
+    days = [luck.draw(clinic, draft, seed, 1), luck.draw(clinic, draft, seed, 2)]
+    expect run_command("revise office draft --days 2 --seed {seed} --template-only").stdout
+      == search.revise(clinic, draft, days).plan.file_text(clinic)
   })
 }
 
