@@ -11,6 +11,9 @@ pub data Unit { holder: Size?, since: Int }
 
 pub spec fn is_available(unit: Unit, now: Int) -> Bool { unit.holder is none and unit.since <= now }
 
+// One visit's part of a pool: its finished loans, and the units that it still has.
+pub spec data Borrowing { loans: [Loan], held: [Unit] }
+
 pub type Pool {
   pub readonly cleaning: Size,  // the minutes of sterilizing or wiping that follow each loan
   pub readonly units: List<Unit>,
@@ -28,8 +31,23 @@ pub type Pool {
   // The same goes for a loan that's still running, or is yet to start.
   claim every loan in @loans { loan.until + @cleaning <= @units[loan.unit].since }
 
+pub spec fn Pool.borrowing(self, visit: Size) -> Borrowing {
+  Borrowing {
+    loans: @loans.filter(loan => loan.visit == visit),
+    held: @units.filter(unit => unit.holder == visit),
+  }
+}
+
+// Whether the pool has kept its size and its cleaning time, and changed for no other visit.
+pub spec fn Pool.changed_only_for(self, visit: Size, before: Pool) -> Bool {
+  @units.size == before.units.size and @cleaning == before.cleaning and every other: Size {
+    other == visit or @borrowing(other) == before.borrowing(other)
+  }
+}
+
 pub fn Pool.new(count: Size, cleaning: Size) -> Pool {
   claim result.cleaning == cleaning and result.units.size == count and result.loans.is_empty()
+  claim every visit: Size { result.borrowing(visit) == Borrowing { loans: [], held: [] } }
 
   Pool { cleaning, units: List.filled(count, Unit { holder: none, since: 0 }), loans: [] }
 }
@@ -56,6 +74,11 @@ pub fn Pool.lend(edit self, visit: Size, now: Int) -> Size? {
     @units == old @units and not any unit in @units { is_available(unit, now) }
   }
 
+  claim @changed_only_for(visit, old self)
+  claim if result is not none and (old self).borrowing(visit).held.is_empty() {
+    @borrowing(visit).held == [Unit { holder: visit, since: now }]
+  }
+
   unit = try @first_ready(now)
   @units[unit] = Unit { holder: visit, since: now }
   unit
@@ -70,6 +93,16 @@ pub fn Pool.take_back(edit self, visit: Size, now: Int) {
   claim (old self).unit_of(visit) is some(unit)
     and @loans == old @loans + [Loan { unit, visit, from: (old @units)[unit].since, until: now }]
 
+  claim @changed_only_for(visit, old self)
+  spec had = (old self).borrowing(visit)
+  claim if had.held.size == 1 {
+    (old self).unit_of(visit) is some(unit)
+      and @borrowing(visit) == Borrowing {
+        loans: had.loans + [Loan { unit, visit, from: had.held[0].since, until: now }],
+        held: [],
+      }
+  }
+
   unit = @unit_of(visit) else panic("a visit only gives back what it has")
   from = @units[unit].since
   if now < from { panic("time only moves forward") }
@@ -80,6 +113,14 @@ pub fn Pool.take_back(edit self, visit: Size, now: Int) {
 
 // Returns when the first of the units that nobody has is ready, or none if all are in use.
 pub fn Pool.ready_at(self) -> Int? {
+  claim if result is some(time) {
+    any unit in @units { unit.holder is none and unit.since == time }
+  }
+
+  claim every unit in @units {
+    if unit.holder is none { result is some(time) and time <= unit.since }
+  }
+
   var earliest: Int? = none
   for unit in @units {
     if unit.holder is none { earliest = min(unit.since, earliest else unit.since) }
