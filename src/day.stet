@@ -3,6 +3,9 @@
 // A patient is seated once a chair and every set on their tray are ready, all together, so nobody
 // holds one thing while waiting for another that a seated patient needs. Whenever something comes
 // free, it goes to the earliest booking that can use it at once.
+part day_rules, proofs/day
+
+import ./clock { Minutes }
 import ./luck { Luck, PatientLuck }
 import ./office { Office, VisitType }
 import ./pool { Pool }
@@ -50,28 +53,67 @@ type Patient {
   waiting: (Cause, Int)? = none,  // for what, and since when
 }
 
-type Replay { day: Day, walk: Int, now: Int = 0, dentist_chair: Size? = none }
+type Replay { day: Day, walk: Minutes, now: Int = 0, dentist_chair: Size? = none }
 
 // `luck` has to be drawn for a template with the same visits.
 pub fn replay(clinic: Office, plan: Template, luck: Luck) -> Day {
+  // Everyone who comes is seen in full, and nothing is recorded of anyone else.
+  claim every visit: Size {
+    result.history(visit).is_whole(appointment(clinic, plan, luck, visit))
+  }
+
+  spec roster = Roster { clinic, plan, luck }
   var run = Replay { day: empty_day(clinic), walk: clinic.walk }
   var expected = arrivals(clinic, plan, luck)
   var present = List<Patient>()  // in order of booking
   var next_event = expected.last()?.arrival
   while next_event is some(now) {
+    invariant is_sound(roster, run.day, next_event else run.now, expected, present)
+    invariant next_event is not none or expected.is_empty()
+
     run.now = now
     while expected.last()?.arrival == now and expected.pop() is some(patient) {
-      present.insert(present.partition_point(other => other.visit < patient.visit), patient)
+      invariant is_sound(roster, run.day, now, expected, present)
+
+      at = present.partition_point(other => other.visit < patient.visit)
+      proof after_arrival(roster, run.day, now, expected + [patient], present, at)
+      present.insert(at, patient)
     }
 
-    for edit patient in present { run.finish_step(edit patient) }
+    for at, edit patient in present {
+      invariant run.now == now and is_sound(roster, run.day, now, expected, present)
+
+      spec before = run
+      spec were = present
+      run.finish_step(edit patient)
+      proof after_advance(roster, before, run, expected, were, at, patient)
+    }
+
+    proof after_leaving(roster, run.day, now, expected, present)
     present.retain(patient => patient.stage is not :gone)
-    for edit patient in present { run.serve(edit patient) }
+    for at, edit patient in present {
+      invariant run.now == now and is_sound(roster, run.day, now, expected, present)
+
+      spec before = run
+      spec were = present
+      run.serve(edit patient)
+      proof after_advance(roster, before, run, expected, were, at, patient)
+    }
 
     next_event = expected.last()?.arrival
-    for edit patient in present {
+    for at, edit patient in present {
+      invariant run.now == now and is_sound(roster, run.day, now, expected, present)
+      invariant every other in present[..at] { other.can_rest_until(next_event) }
+      invariant if next_event is some(next) { next >= now }
+      invariant every other in expected { next_event is some(next) and next <= other.arrival }
+
+      spec before = run
+      spec were = present
       if run.settle(edit patient) is some(time) { next_event = min(time, next_event else time) }
+      proof after_advance(roster, before, run, expected, were, at, patient)
     }
+
+    proof after_resting(roster, run.day, now, expected, present, next_event)
   }
 
   if not present.is_empty() { panic("the office has everything that its visits need") }
@@ -89,9 +131,28 @@ fn empty_day(clinic: Office) -> Day {
 
 // Returns the patients who come, with the first to arrive at the end.
 fn arrivals(clinic: Office, plan: Template, luck: Luck) -> List<Patient> {
+  claim are_expected(Roster { clinic, plan, luck }, result)
+  claim every visit: Size {
+    appointment(clinic, plan, luck, visit) is none or has_visit(result, visit)
+  }
+
   var patients = List<Patient>()
   var seen_of_type = List.filled(clinic.visit_types.size, 0)
   for visit, booking in plan.bookings {
+    invariant seen_of_type.size == clinic.visit_types.size
+    invariant every visit_type, seen in seen_of_type {
+      seen == plan.bookings[..visit].count(other => other.visit_type == visit_type)
+    }
+
+    invariant every patient in patients {
+      patient.visit < visit and patient.is_new() and patient.is_in(Roster { clinic, plan, luck })
+    }
+
+    invariant are_distinct(patients)
+    invariant every earlier in 0..visit {
+      appointment(clinic, plan, luck, earlier) is none or has_visit(patients, earlier)
+    }
+
     own_luck = luck.by_type[booking.visit_type][seen_of_type[booking.visit_type]]
     seen_of_type[booking.visit_type] += 1
     if own_luck.comes {
@@ -111,6 +172,9 @@ fn arrivals(clinic: Office, plan: Template, luck: Luck) -> List<Patient> {
 
 // If the patient's step ends now, frees all that they're done with.
 fn Replay.finish_step(edit self, edit patient: Patient) {
+  proved require @is_on_track(patient)
+  claim @has_advanced(patient, old self, old patient)
+
   if patient.stage != :treated(@now) { return }
 
   staff = patient.visit_type.steps[patient.step].staff
@@ -132,6 +196,9 @@ fn Replay.finish_step(edit self, edit patient: Patient) {
 
 // Takes the patient as far as they can go now.
 fn Replay.serve(edit self, edit patient: Patient) {
+  proved require @is_on_track(patient)
+  claim @has_advanced(patient, old self, old patient)
+
   if patient.stage is :in_lobby and @lacking_for_seat(patient) is none { @seat(edit patient) }
   if patient.stage is :seated and @lacking_for_step(patient) is none { @start_step(edit patient) }
 }
@@ -153,24 +220,43 @@ fn Replay.lacking_for_step(self, patient: Patient) -> Cause? {
 }
 
 fn Replay.seat(edit self, edit patient: Patient) {
+  proved require @is_on_track(patient) and patient.stage is :in_lobby
+  claim @has_advanced(patient, old self, old patient)
+
   lend_ready(edit @day.chairs, patient.visit, @now)
   for set in patient.visit_type.tray { lend_ready(edit @day.sets[set.kind], patient.visit, @now) }
   patient.stage = :seated
 }
 
 fn Replay.start_step(edit self, edit patient: Patient) {
+  proved require @is_on_track(patient) and patient.stage is :seated
+  claim @has_advanced(patient, old self, old patient)
+
   @end_wait(edit patient)
   staff = patient.visit_type.steps[patient.step].staff
   if staff.needs_hygienist { lend_ready(edit @day.hygienists, patient.visit, @now) }
 
   from = if staff.needs_dentist { @call_dentist(patient.visit) } else { @now }
+  prove @day.history(patient.visit).fills(patient.arrival, from)
+  prove @day.history(patient.visit).has_steps(patient.step, patient.luck.lengths)
   until = from + patient.luck.lengths[patient.step]
   @day.treatments.push(Treatment { visit: patient.visit, step: patient.step, from, until })
+  prove @day.history(patient.visit).fills(patient.arrival, until)
+  prove @day.history(patient.visit).has_steps(patient.step + 1, patient.luck.lengths)
   patient.stage = :treated(until)
 }
 
 // Sends the dentist to the visit's chair, and returns the time of getting there.
 fn Replay.call_dentist(edit self, visit: Size) -> Int {
+  claim @now == old @now and result >= @now
+  claim @day.treatments == old @day.treatments and @day.stays == old @day.stays
+  claim @day.waits
+    == if result == @now {
+      old @day.waits
+    } else {
+      old @day.waits + [Wait { visit, cause: :dentist_walking, from: @now, until: result }]
+    }
+
   lend_ready(edit @day.dentist, visit, @now)
   chair = @day.chairs.unit_of(visit) else panic("a seated patient has a chair")
   if @dentist_chair == chair or @walk == 0 { return @now }
@@ -187,6 +273,11 @@ fn lend_ready(edit from: Pool, visit: Size, now: Int) {
 // Notes what the patient is left waiting for, once everyone has been served. Returns when that next
 // changes by itself, or none if it takes the end of someone else's step.
 fn Replay.settle(edit self, edit patient: Patient) -> Int? {
+  proved require @is_on_track(patient)
+  claim @has_advanced(patient, old self, old patient)
+  claim if result is some(time) { time >= @now }
+  claim patient.can_rest_until(result)
+
   lacking = match patient.stage {
     :treated(until) => return until
     :in_lobby => @lacking_for_seat(patient)
@@ -209,6 +300,10 @@ fn Replay.settle(edit self, edit patient: Patient) -> Int? {
 }
 
 fn Replay.end_wait(edit self, edit patient: Patient) {
+  proved require @is_on_track(patient)
+  claim @has_advanced(patient, old self, old patient)
+  claim patient.waiting is none and patient.stage == old patient.stage
+
   if patient.waiting.take() is some((cause, from)) {
     @day.waits.push(Wait { visit: patient.visit, cause, from, until: @now })
   }
