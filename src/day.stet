@@ -7,8 +7,8 @@ part day_rules, proofs/day
 
 import ./clock { Minutes }
 import ./luck { Luck, PatientLuck }
-import ./office { Office, VisitType }
-import ./pool { Pool }
+import ./office { Office, TraySet, VisitType }
+import ./pool { Borrowing, Pool }
 import ./template { Template }
 
 // What a patient is waiting for. `set` holds a position in the office's `set_kinds`.
@@ -57,6 +57,8 @@ type Replay { day: Day, walk: Minutes, now: Int = 0, dentist_chair: Size? = none
 
 // `luck` has to be drawn for a template with the same visits.
 pub fn replay(clinic: Office, plan: Template, luck: Luck) -> Day {
+  claim result.has_pools_of(clinic)
+
   // Everyone who comes is seen in full, and nothing is recorded of anyone else.
   claim every visit: Size {
     result.history(visit).is_whole(appointment(clinic, plan, luck, visit))
@@ -180,17 +182,40 @@ fn Replay.finish_step(edit self, edit patient: Patient) {
   staff = patient.visit_type.steps[patient.step].staff
   if staff.needs_dentist { @day.dentist.take_back(patient.visit, @now) }
   if staff.needs_hygienist { @day.hygienists.take_back(patient.visit, @now) }
-  for set in patient.visit_type.tray {
-    if set.last_step == patient.step { @day.sets[set.kind].take_back(patient.visit, @now) }
-  }
+  take_back_sets(edit @day.sets, patient.visit_type.tray, patient.step, patient.visit, @now)
 
+  spec history = @day.history(patient.visit)
+  prove every treatment in history.treatments { treatment.until <= @now }
+  prove history.is_equipped(patient.visit_type)
+  prove Patient { ..patient, stage: :seated, step: patient.step + 1 }.has_just_its_own(
+    history, @now,
+  )
   patient.step += 1
   if patient.step < patient.visit_type.steps.size {
     patient.stage = :seated
   } else {
     patient.stage = :gone
+    spec seated = @day.history(patient.visit)
     @day.chairs.take_back(patient.visit, @now)
+    prove @day.history(patient.visit).sets == seated.sets
+    prove @day.history(patient.visit).holds_nothing()
+    prove every treatment in seated.treatments {
+      covers(@day.history(patient.visit).chairs, treatment)
+    }
+
     @day.stays.push(Stay { visit: patient.visit, arrived: patient.arrival, left: @now })
+  }
+}
+
+// Sends the sets whose last step this was to be sterilized.
+fn take_back_sets(edit sets: List<Pool>, tray: [TraySet], step: Size, visit: Size, now: Int) {
+  proved require has_distinct_kinds(tray)
+  claim took_back_sets(sets, old sets, tray, step, visit, now)
+
+  for at, set in tray {
+    invariant took_back_sets(sets, old sets, tray[..at], step, visit, now)
+
+    if set.last_step == step { sets[set.kind].take_back(visit, now) }
   }
 }
 
@@ -224,8 +249,19 @@ fn Replay.seat(edit self, edit patient: Patient) {
   claim @has_advanced(patient, old self, old patient)
 
   lend_ready(edit @day.chairs, patient.visit, @now)
-  for set in patient.visit_type.tray { lend_ready(edit @day.sets[set.kind], patient.visit, @now) }
+  lend_sets(edit @day.sets, patient.visit_type.tray, patient.visit, @now)
   patient.stage = :seated
+}
+
+fn lend_sets(edit sets: List<Pool>, tray: [TraySet], visit: Size, now: Int) {
+  proved require has_distinct_kinds(tray)
+  claim lent_sets(sets, old sets, tray, visit, now)
+
+  for at, set in tray {
+    invariant lent_sets(sets, old sets, tray[..at], visit, now)
+
+    lend_ready(edit sets[set.kind], visit, now)
+  }
 }
 
 fn Replay.start_step(edit self, edit patient: Patient) {
@@ -249,7 +285,8 @@ fn Replay.start_step(edit self, edit patient: Patient) {
 // Sends the dentist to the visit's chair, and returns the time of getting there.
 fn Replay.call_dentist(edit self, visit: Size) -> Int {
   claim @now == old @now and result >= @now
-  claim @day.treatments == old @day.treatments and @day.stays == old @day.stays
+  claim @day.dentist.lent(visit, @now, old @day.dentist)
+  claim @day == Day { ..old @day, dentist: @day.dentist, waits: @day.waits }
   claim @day.waits
     == if result == @now {
       old @day.waits
@@ -267,6 +304,8 @@ fn Replay.call_dentist(edit self, visit: Size) -> Int {
 }
 
 fn lend_ready(edit from: Pool, visit: Size, now: Int) {
+  claim from.lent(visit, now, old from)
+
   _ = from.lend(visit, now) else panic("the pool was found to have a unit ready")
 }
 

@@ -17,19 +17,67 @@ pub spec fn appointment(clinic: Office, plan: Template, luck: Luck, visit: Size)
   }
 }
 
+// Whether there's one dentist, and the other counts and cleaning times are the office's own.
+pub spec fn Day.has_pools_of(self, clinic: Office) -> Bool {
+  @dentist.has_terms(1, 0)
+    and @hygienists.has_terms(clinic.hygienists, 0)
+    and @chairs.has_terms(clinic.chairs, clinic.turnover)
+    and @sets.size == clinic.set_kinds.size
+    and every at, kind in clinic.set_kinds { @sets[at].has_terms(kind.count, kind.sterilizing) }
+}
+
 // One visit's part of a day.
-pub spec data History { treatments: [Treatment], waits: [Wait], stays: [Stay] }
+pub spec data History {
+  treatments: [Treatment],
+  waits: [Wait],
+  stays: [Stay],
+  dentist: Borrowing,
+  hygienists: Borrowing,
+  chairs: Borrowing,
+  sets: [Borrowing],
+}
 
 pub spec fn Day.history(self, visit: Size) -> History {
   History {
     treatments: @treatments.filter(treatment => treatment.visit == visit),
     waits: @waits.filter(wait => wait.visit == visit),
     stays: @stays.filter(stay => stay.visit == visit),
+    dentist: @dentist.borrowing(visit),
+    hygienists: @hygienists.borrowing(visit),
+    chairs: @chairs.borrowing(visit),
+    sets: @sets.map(kind => kind.borrowing(visit)),
   }
 }
 
+pub spec fn History.holds_nothing(self) -> Bool {
+  @dentist.held.is_empty()
+    and @hygienists.held.is_empty()
+    and @chairs.held.is_empty()
+    and every kind in @sets { kind.held.is_empty() }
+}
+
 pub spec fn History.is_blank(self) -> Bool {
-  @treatments.is_empty() and @waits.is_empty() and @stays.is_empty()
+  @treatments.is_empty() and @waits.is_empty() and @stays.is_empty() and @holds_nothing()
+}
+
+// Whether one unit was the visit's from the start of the step to its end, or still is.
+pub spec fn covers(borrowing: Borrowing, step: Treatment) -> Bool {
+  (any loan in borrowing.loans { loan.from <= step.from and step.until <= loan.until })
+    or any unit in borrowing.held { unit.since <= step.from }
+}
+
+// Whether each step was done with a chair, the staff that it calls for, and every set that it or a
+// later step names.
+pub spec fn History.is_equipped(self, visit_type: VisitType) -> Bool {
+  every step, treatment in @treatments {
+    step < visit_type.steps.size
+      and covers(@chairs, treatment)
+      and (if visit_type.steps[step].staff is :dentist | :both { covers(@dentist, treatment) })
+      and (if visit_type.steps[step].staff is :hygienist | :both { covers(@hygienists, treatment) })
+      and every set in visit_type.tray {
+        if step <= set.last_step { set.kind < @sets.size and covers(@sets[set.kind], treatment) }
+      }
+  }
 }
 
 // Whether the visit's first `count` steps were done once each, in order and at their full lengths.
@@ -39,7 +87,9 @@ pub spec fn History.has_steps(self, count: Int, lengths: [Minutes]) -> Bool {
     and (every step, treatment in @treatments {
       treatment.step == step and treatment.until == treatment.from + lengths[step]
     })
-    and every step in 1..count { @treatments[step - 1].until <= @treatments[step].from }
+    and every step, treatment in @treatments {
+      every earlier in 0..step { @treatments[earlier].until <= treatment.from }
+    }
 }
 
 // How many steps and waits the patient is in at once.
@@ -57,8 +107,8 @@ pub spec fn History.fills(self, from: Int, until: Int) -> Bool {
       == until - from - @treatments.sum(treatment => treatment.until - treatment.from)
 }
 
-// Whether a patient who came got every step, and left when the last one ended, with every minute
-// accounted for. If nobody came, nothing happened.
+// Whether a patient who came got every step with all that it needs, gave everything back, and left
+// when the last step ended, with every minute accounted for. If nobody came, nothing happened.
 pub spec fn History.is_whole(self, expected: Appointment?) -> Bool {
   patient = expected else return @is_blank()
   @has_steps(patient.visit_type.steps.size, patient.lengths)
@@ -66,4 +116,6 @@ pub spec fn History.is_whole(self, expected: Appointment?) -> Bool {
     and stay.arrived == patient.arrival
     and @treatments.last()?.until == stay.left
     and @fills(stay.arrived, stay.left)
+    and @is_equipped(patient.visit_type)
+    and @holds_nothing()
 }

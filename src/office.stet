@@ -19,7 +19,7 @@ pub data Office {
   overtime_weight: Int,  // a minute of finishing late is as bad as this many minutes of waiting
   set_kinds: List<SetKind>,
   visit_types: List<VisitType>,
-}
+} where every visit in visit_types { visit.has_sound_tray() }
 
 // On this share of days, the morning's last patient has to leave within `minutes` of lunch
 // starting.
@@ -35,6 +35,13 @@ pub data VisitType {
   missed: Percent = 0,
   late: Percent = 0,  // of the patients who come
   lateness: Spread = Spread { shortest: 0, usual: 0, longest: 0 },
+}
+
+// Whether there's one set of each kind at most, and each is given back after one of the steps.
+pub fn VisitType.has_sound_tray(self) -> Bool {
+  every at, set in @tray {
+    set.last_step < @steps.size and every earlier in 0..at { @tray[earlier].kind != set.kind }
+  }
 }
 
 // A set that's laid out when the patient is seated, and goes to be sterilized after `last_step`.

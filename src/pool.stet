@@ -38,11 +38,39 @@ pub spec fn Pool.borrowing(self, visit: Size) -> Borrowing {
   }
 }
 
+pub spec fn Pool.has_terms(self, count: Int, cleaning: Int) -> Bool {
+  @units.size == count and @cleaning == cleaning
+}
+
 // Whether the pool has kept its size and its cleaning time, and changed for no other visit.
 pub spec fn Pool.changed_only_for(self, visit: Size, before: Pool) -> Bool {
-  @units.size == before.units.size and @cleaning == before.cleaning and every other: Size {
+  @has_terms(before.units.size, before.cleaning) and every other: Size {
     other == visit or @borrowing(other) == before.borrowing(other)
   }
+}
+
+// Whether the visit, which had no unit before, was lent one at this time.
+pub spec fn Pool.lent(self, visit: Size, now: Int, before: Pool) -> Bool {
+  had = before.borrowing(visit)
+  @changed_only_for(visit, before)
+    and if had.held.is_empty() {
+      @borrowing(visit)
+        == Borrowing { loans: had.loans, held: [Unit { holder: visit, since: now }] }
+    }
+}
+
+// Whether the visit's one unit was taken back at this time, and the whole loan recorded.
+pub spec fn Pool.took_back(self, visit: Size, now: Int, before: Pool) -> Bool {
+  had = before.borrowing(visit)
+  has = @borrowing(visit)
+  @changed_only_for(visit, before)
+    and if had.held.size == 1 {
+      has.held.is_empty()
+        and has.loans.last() is some(loan)
+        and has.loans == had.loans + [loan]
+        and loan.from == had.held[0].since
+        and loan.until == now
+    }
 }
 
 pub fn Pool.new(count: Size, cleaning: Size) -> Pool {
@@ -74,10 +102,7 @@ pub fn Pool.lend(edit self, visit: Size, now: Int) -> Size? {
     @units == old @units and not any unit in @units { is_available(unit, now) }
   }
 
-  claim @changed_only_for(visit, old self)
-  claim if result is not none and (old self).borrowing(visit).held.is_empty() {
-    @borrowing(visit).held == [Unit { holder: visit, since: now }]
-  }
+  claim if result is not none { @lent(visit, now, old self) }
 
   unit = try @first_ready(now)
   @units[unit] = Unit { holder: visit, since: now }
@@ -93,15 +118,7 @@ pub fn Pool.take_back(edit self, visit: Size, now: Int) {
   claim (old self).unit_of(visit) is some(unit)
     and @loans == old @loans + [Loan { unit, visit, from: (old @units)[unit].since, until: now }]
 
-  claim @changed_only_for(visit, old self)
-  spec had = (old self).borrowing(visit)
-  claim if had.held.size == 1 {
-    (old self).unit_of(visit) is some(unit)
-      and @borrowing(visit) == Borrowing {
-        loans: had.loans + [Loan { unit, visit, from: had.held[0].since, until: now }],
-        held: [],
-      }
-  }
+  claim @took_back(visit, now, old self)
 
   unit = @unit_of(visit) else panic("a visit only gives back what it has")
   from = @units[unit].since

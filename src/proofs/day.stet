@@ -13,10 +13,99 @@ spec fn Patient.is_in(self, roster: Roster) -> Bool { roster.get(@visit) == @app
 
 spec fn Patient.is_new(self) -> Bool { @stage is :in_lobby and @step == 0 and @waiting is none }
 
+spec fn holds_if(is_needed: Bool, borrowing: Borrowing, now: Int) -> Bool {
+  if is_needed {
+    borrowing.held.size == 1 and borrowing.held[0].since <= now
+  } else {
+    borrowing.held.is_empty()
+  }
+}
+
+// Whether the patient holds one of each thing that they need at this stage, and nothing else.
+spec fn Patient.has_just_its_own(self, history: History, now: Int) -> Bool {
+  staff: office.Staff = if @stage is :treated(_) and @visit_type.steps.get(@step) is some(step) {
+    step.staff
+  } else {
+    :nobody
+  }
+
+  has_seat = @stage is :seated | :treated(_)
+  holds_if(staff is :dentist | :both, history.dentist, now)
+    and holds_if(staff is :hygienist | :both, history.hygienists, now)
+    and holds_if(has_seat, history.chairs, now)
+    and (if has_seat {
+      every set in @visit_type.tray { set.kind < history.sets.size }
+    })
+    and every kind, borrowing in history.sets {
+      is_needed = has_seat
+        and any set in @visit_type.tray { set.kind == kind and @step <= set.last_step }
+      holds_if(is_needed, borrowing, now)
+    }
+}
+
+spec fn has_distinct_kinds(tray: [TraySet]) -> Bool {
+  every at, set in tray {
+    every earlier in 0..at { tray[earlier].kind != set.kind }
+  }
+}
+
+spec fn lent_sets(sets: [Pool], before: [Pool], tray: [TraySet], visit: Size, now: Int) -> Bool {
+  sets.size == before.size
+    and (every set in tray { set.kind < sets.size })
+    and every kind, lender in sets {
+      if any set in tray { set.kind == kind } {
+        lender.lent(visit, now, before[kind])
+      } else {
+        lender == before[kind]
+      }
+    }
+}
+
+spec fn took_back_sets(
+  sets: [Pool],
+  before: [Pool],
+  tray: [TraySet],
+  step: Size,
+  visit: Size,
+  now: Int,
+) -> Bool {
+  sets.size == before.size and every kind, lender in sets {
+    if any set in tray { set.kind == kind and set.last_step == step } {
+      lender.took_back(visit, now, before[kind])
+    } else {
+      lender == before[kind]
+    }
+  }
+}
+
+// Whether only one visit's part of the day has changed.
+spec fn Day.changed_only_for(self, visit: Size, before: Day) -> Bool {
+  @dentist.changed_only_for(visit, before.dentist)
+    and @hygienists.changed_only_for(visit, before.hygienists)
+    and @chairs.changed_only_for(visit, before.chairs)
+    and @sets.size == before.sets.size
+    and (every kind, lender in @sets { lender.changed_only_for(visit, before.sets[kind]) })
+    and every other: Size {
+      if other != visit {
+        @history(other).treatments == before.history(other).treatments
+          and @history(other).waits == before.history(other).waits
+          and @history(other).stays == before.history(other).stays
+      }
+    }
+}
+
+proof fn others_are_untouched(day: Day, before: Day, visit: Size) {
+  require day.changed_only_for(visit, before)
+  claim every other: Size {
+    other == visit or day.history(other) == before.history(other)
+  }
+}
+
 // Whether the history has all that has happened to a patient who has arrived.
 spec fn Patient.agrees_with(self, history: History, now: Int) -> Bool {
   if @stage is :gone { return history.is_whole(@appointment()) and @waiting is none }
-  if not history.stays.is_empty() { return false }
+  if not history.stays.is_empty() or not @visit_type.has_sound_tray() { return false }
+  if not history.is_equipped(@visit_type) or not @has_just_its_own(history, now) { return false }
   if @stage is :treated(until) {
     return @waiting is none
       and @step < @visit_type.steps.size
@@ -44,9 +133,7 @@ spec fn Replay.has_advanced(self, patient: Patient, before: Replay, was: Patient
     and patient.visit == was.visit
     and patient.appointment() == was.appointment()
     and @is_on_track(patient)
-    and every other: Size {
-      other == patient.visit or @day.history(other) == before.day.history(other)
-    }
+    and @day.changed_only_for(patient.visit, before.day)
 }
 
 // Whether the clock can go on to `time`, or to any time if that's none, and miss nothing.
@@ -85,7 +172,8 @@ spec fn is_sound(
   expected: [Patient],
   present: [Patient],
 ) -> Bool {
-  are_expected(roster, expected)
+  day.has_pools_of(roster.clinic)
+    and are_expected(roster, expected)
     and (every patient in expected {
       now <= patient.arrival
         and day.history(patient.visit).is_blank()
@@ -135,6 +223,8 @@ proof fn after_advance(
   require is_sound(roster, before.day, before.now, expected, present), 0 <= at < present.size
   require after.has_advanced(patient, before, present[at])
   claim is_sound(roster, after.day, after.now, expected, present.with_item_at(at, patient))
+
+  others_are_untouched(after.day, before.day, patient.visit)
 }
 
 proof fn after_leaving(
@@ -163,4 +253,15 @@ proof fn after_resting(
   }
 
   claim is_sound(roster, day, next else now, expected, present)
+}
+
+// A step that's over stays covered when its unit is given back.
+proof fn after_giving_back(lender: Pool, before: Pool, visit: Size, now: Int, step: Treatment) {
+  about lender.took_back(visit, now, before), covers(before.borrowing(visit), step)
+  claim if lender.took_back(visit, now, before)
+      and before.borrowing(visit).held.size == 1
+      and step.until <= now
+      and covers(before.borrowing(visit), step) {
+    covers(lender.borrowing(visit), step)
+  }
 }
