@@ -8,7 +8,7 @@ part day_rules, proofs/day
 import ./clock { Minutes }
 import ./luck { Luck, PatientLuck }
 import ./office { Office, TraySet, VisitType }
-import ./pool { Borrowing, Pool }
+import ./pool { Borrowing, Loan, Pool }
 import ./template { Template }
 
 // What a patient is waiting for. `set` holds a position in the office's `set_kinds`.
@@ -62,6 +62,15 @@ pub fn replay(clinic: Office, plan: Template, luck: Luck) -> Day {
   // Everyone who comes is seen in full, and nothing is recorded of anyone else.
   claim every visit: Size {
     result.history(visit).is_whole(appointment(clinic, plan, luck, visit))
+  }
+
+  // No minute needs more dentists, hygienists, chairs or sterile sets than the office has.
+  claim every resource: Resource {
+    every minute: Int {
+      result.demand(clinic, plan, resource, minute) <= supply(clinic, resource).0
+    }
+  } by {
+    demand_is_met(Roster { clinic, plan, luck }, result, resource, minute)
   }
 
   spec roster = Roster { clinic, plan, luck }

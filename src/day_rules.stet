@@ -119,3 +119,60 @@ pub spec fn History.is_whole(self, expected: Appointment?) -> Bool {
     and @is_equipped(patient.visit_type)
     and @holds_nothing()
 }
+
+// The rest says what must never happen, by the steps and the office's file alone. It doesn't look
+// at the pools, so it would be false if they were wrong.
+
+pub spec type Resource = dentist | hygienist | chair | set(Size)
+
+// How many the office has, and for how many minutes one is out of use after a step.
+pub spec fn supply(clinic: Office, resource: Resource) -> (Int, Int) {
+  match resource {
+    :dentist => (1, 0)
+    :hygienist => (clinic.hygienists, 0)
+    :chair => (clinic.chairs, clinic.turnover)
+    :set(at) => if clinic.set_kinds.get(at) is some(kind) {
+      (kind.count, kind.sterilizing)
+    } else {
+      (0, 0)
+    }
+  }
+}
+
+pub spec fn needs(visit_type: VisitType, step: Size, resource: Resource) -> Bool {
+  match resource {
+    :dentist => visit_type.steps.get(step)?.staff is some(:dentist | :both)
+    :hygienist => visit_type.steps.get(step)?.staff is some(:hygienist | :both)
+    :chair => true
+    :set(kind) => any set in visit_type.tray { set.kind == kind and step <= set.last_step }
+  }
+}
+
+// Whether, in this minute, the visit is using one of these, or one that it used is being cleaned.
+pub spec fn Day.ties_up(
+  self,
+  clinic: Office,
+  plan: Template,
+  visit: Int,
+  resource: Resource,
+  minute: Int,
+) -> Bool {
+  booking = plan.bookings.get(visit) else return false
+  visit_type = clinic.visit_types.get(booking.visit_type) else return false
+  (_, cleaning) = supply(clinic, resource)
+  any treatment in @treatments {
+    treatment.visit == visit
+      and needs(visit_type, treatment.step, resource)
+      and treatment.from <= minute < treatment.until + cleaning
+  }
+}
+
+pub spec fn Day.demand(
+  self,
+  clinic: Office,
+  plan: Template,
+  resource: Resource,
+  minute: Int,
+) -> Int {
+  range_list(0, plan.bookings.size).count(visit => @ties_up(clinic, plan, visit, resource, minute))
+}

@@ -265,3 +265,62 @@ proof fn after_giving_back(lender: Pool, before: Pool, visit: Size, now: Int, st
     covers(lender.borrowing(visit), step)
   }
 }
+
+// The loan that has a unit serving the visit in this minute, or being cleaned after it.
+spec fn loan_at(lender: Pool, visit: Int, minute: Int) -> Loan? {
+  lender.loans.first_where(
+    loan => loan.visit == visit and loan.from <= minute < loan.until + lender.cleaning
+  )
+}
+
+// Different visits have different units, so there can't be more of them than there are units.
+proof fn visits_fit_in_pool(lender: Pool, visits: [Int], minute: Int) {
+  require visits.all_distinct(visit => visit)
+  require every visit in visits { loan_at(lender, visit, minute) is not none }
+  claim visits.size <= lender.units.size
+
+  pigeonhole_in_range(
+    visits,
+    visit => loan_at(lender, visit, minute)?.unit else 0,
+    0,
+    lender.units.size,
+  )
+}
+
+spec fn Day.pool_of(self, resource: Resource) -> Pool? {
+  match resource {
+    :dentist => @dentist
+    :hygienist => @hygienists
+    :chair => @chairs
+    :set(kind) => @sets.get(kind)
+  }
+}
+
+proof fn what_is_tied_up_is_on_loan(
+  roster: Roster,
+  day: Day,
+  visit: Size,
+  resource: Resource,
+  minute: Int,
+) {
+  require day.has_pools_of(roster.clinic), day.history(visit).is_whole(roster.get(visit))
+  require day.ties_up(roster.clinic, roster.plan, visit, resource, minute)
+  claim day.pool_of(resource) is some(lender) and loan_at(lender, visit, minute) is not none
+}
+
+proof fn demand_is_met(roster: Roster, day: Day, resource: Resource, minute: Int) {
+  require day.has_pools_of(roster.clinic)
+  require every visit: Size { day.history(visit).is_whole(roster.get(visit)) }
+  claim day.demand(roster.clinic, roster.plan, resource, minute)
+    <= supply(roster.clinic, resource).0
+
+  visits = range_list(0, roster.plan.bookings.size)
+    .filter(visit => day.ties_up(roster.clinic, roster.plan, visit, resource, minute))
+  prove every visit in visits {
+    day.pool_of(resource) is some(lender) and loan_at(lender, visit, minute) is not none
+  } by {
+    what_is_tied_up_is_on_loan(roster, day, visit, resource, minute)
+  }
+
+  if day.pool_of(resource) is some(lender) { visits_fit_in_pool(lender, visits, minute) }
+}
