@@ -80,7 +80,9 @@ pub fn replay(clinic: Office, plan: Template, luck: Luck) -> Day {
   var next_event = expected.last()?.arrival
   while next_event is some(now) {
     invariant is_sound(roster, run.day, next_event else run.now, expected, present)
-    invariant next_event is not none or expected.is_empty()
+    invariant if next_event is none {
+      expected.is_empty() and every patient in present { patient.is_blocked(run.day, run.now) }
+    }
 
     run.now = now
     while expected.last()?.arrival == now and expected.pop() is some(patient) {
@@ -104,6 +106,7 @@ pub fn replay(clinic: Office, plan: Template, luck: Luck) -> Day {
     present.retain(patient => patient.stage is not :gone)
     for at, edit patient in present {
       invariant run.now == now and is_sound(roster, run.day, now, expected, present)
+      invariant every other in present { other.stage is not :gone }
 
       spec before = run
       spec were = present
@@ -115,7 +118,13 @@ pub fn replay(clinic: Office, plan: Template, luck: Luck) -> Day {
     for at, edit patient in present {
       invariant run.now == now and is_sound(roster, run.day, now, expected, present)
       invariant every other in present[..at] { other.can_rest_until(next_event) }
-      invariant if next_event is some(next) { next >= now }
+      invariant every other in present { other.stage is not :gone }
+      invariant if next_event is some(next) {
+        next >= now
+      } else {
+        every other in present[..at] { other.is_blocked(run.day, now) }
+      }
+
       invariant every other in expected { next_event is some(next) and next <= other.arrival }
 
       spec before = run
@@ -127,7 +136,7 @@ pub fn replay(clinic: Office, plan: Template, luck: Luck) -> Day {
     proof after_resting(roster, run.day, now, expected, present, next_event)
   }
 
-  if not present.is_empty() { panic("the office has everything that its visits need") }
+  proof not_all_are_blocked(roster, run.day, run.now, present)
   take run.day
 }
 
@@ -232,6 +241,7 @@ fn take_back_sets(edit sets: List<Pool>, tray: [TraySet], step: Size, visit: Siz
 fn Replay.serve(edit self, edit patient: Patient) {
   proved require @is_on_track(patient)
   claim @has_advanced(patient, old self, old patient)
+  claim patient.stage is not :gone or old patient.stage is :gone
 
   if patient.stage is :in_lobby and @lacking_for_seat(patient) is none { @seat(edit patient) }
   if patient.stage is :seated and @lacking_for_step(patient) is none { @start_step(edit patient) }
@@ -325,6 +335,8 @@ fn Replay.settle(edit self, edit patient: Patient) -> Int? {
   claim @has_advanced(patient, old self, old patient)
   claim if result is some(time) { time >= @now }
   claim patient.can_rest_until(result)
+  claim patient.stage == old patient.stage and @day == Day { ..old @day, waits: @day.waits }
+  claim result is not none or patient.stage is :gone or patient.is_blocked(@day, @now)
 
   lacking = match patient.stage {
     :treated(until) => return until

@@ -9,6 +9,7 @@ pub type Count = Int where 0 <= it <= max_count
 
 pub const max_overtime_weight = 1000
 
+// It has at least one of everything that its visits need.
 pub data Office {
   hours: Hours,
   lunch_limit: LunchLimit,
@@ -19,7 +20,10 @@ pub data Office {
   overtime_weight: Int,  // a minute of finishing late is as bad as this many minutes of waiting
   set_kinds: List<SetKind>,
   visit_types: List<VisitType>,
-} where every visit in visit_types { visit.has_sound_tray() }
+}
+  where chairs > 0 and (every kind in set_kinds { kind.count > 0 }) and every visit in visit_types {
+    visit.has_sound_tray() and (hygienists > 0 or not visit.needs_hygienist())
+  }
 
 // On this share of days, the morning's last patient has to leave within `minutes` of lunch
 // starting.
@@ -36,6 +40,8 @@ pub data VisitType {
   late: Percent = 0,  // of the patients who come
   lateness: Spread = Spread { shortest: 0, usual: 0, longest: 0 },
 }
+
+pub fn VisitType.needs_hygienist(self) -> Bool { @steps.any(step => step.staff.needs_hygienist) }
 
 // Whether there's one set of each kind at most, and each is given back after one of the steps.
 pub fn VisitType.has_sound_tray(self) -> Bool {

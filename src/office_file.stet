@@ -164,7 +164,7 @@ fn Reader.finish(self) -> Office {
 
   for visit in @visit_types {
     if visit.steps.is_empty() { fail file_mistake("\"{visit.name}\" has no steps") }
-    if hygienists == 0 and visit.steps.any(step => step.staff.needs_hygienist) {
+    if hygienists == 0 and visit.needs_hygienist() {
       fail file_mistake("\"{visit.name}\" needs a hygienist, but there are none")
     }
   }

@@ -42,6 +42,11 @@ pub spec fn Pool.has_terms(self, count: Int, cleaning: Int) -> Bool {
   @units.size == count and @cleaning == cleaning
 }
 
+// Whether no cleaning starts later than this time.
+pub spec fn Pool.is_up_to(self, now: Int) -> Bool {
+  every unit in @units { unit.since <= now + @cleaning }
+}
+
 // Whether the pool has kept its size and its cleaning time, and changed for no other visit.
 pub spec fn Pool.changed_only_for(self, visit: Size, before: Pool) -> Bool {
   @has_terms(before.units.size, before.cleaning) and every other: Size {
@@ -53,6 +58,7 @@ pub spec fn Pool.changed_only_for(self, visit: Size, before: Pool) -> Bool {
 pub spec fn Pool.lent(self, visit: Size, now: Int, before: Pool) -> Bool {
   had = before.borrowing(visit)
   @changed_only_for(visit, before)
+    and (if before.is_up_to(now) { @is_up_to(now) })
     and if had.held.is_empty() {
       @borrowing(visit)
         == Borrowing { loans: had.loans, held: [Unit { holder: visit, since: now }] }
@@ -64,6 +70,7 @@ pub spec fn Pool.took_back(self, visit: Size, now: Int, before: Pool) -> Bool {
   had = before.borrowing(visit)
   has = @borrowing(visit)
   @changed_only_for(visit, before)
+    and (if before.is_up_to(now) { @is_up_to(now) })
     and if had.held.size == 1 {
       has.held.is_empty()
         and has.loans.last() is some(loan)

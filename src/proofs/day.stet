@@ -123,8 +123,12 @@ spec fn Patient.agrees_with(self, history: History, now: Int) -> Bool {
     and @arrival <= idle_since <= now
 }
 
+spec fn Day.has_staff_up_to(self, now: Int) -> Bool {
+  @dentist.is_up_to(now) and @hygienists.is_up_to(now)
+}
+
 spec fn Replay.is_on_track(self, patient: Patient) -> Bool {
-  patient.agrees_with(@day.history(patient.visit), @now)
+  patient.agrees_with(@day.history(patient.visit), @now) and @day.has_staff_up_to(@now)
 }
 
 // Whether one patient has moved on, with no change for anyone else.
@@ -173,6 +177,7 @@ spec fn is_sound(
   present: [Patient],
 ) -> Bool {
   day.has_pools_of(roster.clinic)
+    and day.has_staff_up_to(now)
     and are_expected(roster, expected)
     and (every patient in expected {
       now <= patient.arrival
@@ -323,4 +328,70 @@ proof fn demand_is_met(roster: Roster, day: Day, resource: Resource, minute: Int
   }
 
   if day.pool_of(resource) is some(lender) { visits_fit_in_pool(lender, visits, minute) }
+}
+
+spec fn is_all_in_use(lender: Pool) -> Bool {
+  every unit in lender.units { unit.holder is not none }
+}
+
+// Whether the patient is waiting for something that only the end of someone's step can free.
+spec fn Patient.is_blocked(self, day: Day, now: Int) -> Bool {
+  match @stage {
+    :in_lobby => is_all_in_use(day.chairs) or any lender in day.sets { is_all_in_use(lender) }
+    :seated => not day.dentist.has_ready(now)
+      or (@visit_type.needs_hygienist() and not day.hygienists.has_ready(now))
+    :treated(_) | :gone => false
+  }
+}
+
+// Whatever is in use is held by a patient who's here, and at a stage that needs it.
+proof fn holder_is_present(roster: Roster, day: Day, now: Int, present: [Patient], visit: Size) {
+  require is_sound(roster, day, now, [], present)
+
+  spec history = day.history(visit)
+  claim history.holds_nothing() or any patient in present { patient.stage is :seated | :treated(_) }
+  claim (history.dentist.held.is_empty() and history.hygienists.held.is_empty())
+    or any patient in present { patient.stage is :treated(_) }
+}
+
+// Someone in the lobby waits for someone in a chair, who waits for someone who's being treated.
+proof fn not_all_are_blocked(roster: Roster, day: Day, now: Int, present: [Patient]) {
+  require is_sound(roster, day, now, [], present)
+  require every patient in present { patient.is_blocked(day, now) }
+  claim present.is_empty()
+
+  prove every visit: Size {
+    day.history(visit).dentist.held.is_empty() and day.history(visit).hygienists.held.is_empty()
+  } by {
+    holder_is_present(roster, day, now, present, visit)
+  }
+
+  prove day.dentist.units[0].holder is none by {
+    if day.dentist.units[0].holder is some(visit) {
+      prove not day.history(visit).dentist.held.is_empty()
+    }
+  }
+
+  prove if day.hygienists.units.size > 0 { day.hygienists.units[0].holder is none } by {
+    if day.hygienists.units[0].holder is some(visit) {
+      prove not day.history(visit).hygienists.held.is_empty()
+    }
+  }
+
+  prove every patient in present { patient.stage is :in_lobby }
+  prove every visit: Size { day.history(visit).holds_nothing() } by {
+    holder_is_present(roster, day, now, present, visit)
+  }
+
+  prove day.chairs.units[0].holder is none by {
+    if day.chairs.units[0].holder is some(visit) {
+      prove not day.history(visit).chairs.held.is_empty()
+    }
+  }
+
+  prove every kind, lender in day.sets { lender.units[0].holder is none } by {
+    if lender.units[0].holder is some(visit) {
+      prove not day.history(visit).sets[kind].held.is_empty()
+    }
+  }
 }
