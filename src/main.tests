@@ -156,6 +156,94 @@ test "revise prints the new template beside the draft" with scenarios {
   })
 }
 
+// Two patients at a time, who both stay late, tell the last to leave apart from a total of them.
+const two_chair_office = """
+  hours 09:00-13:00
+  lunch 11:00-12:00
+  lunch-limit 5 100%
+  grid 10
+  chairs 2
+  hygienists 2
+  visit cleaning
+    step scale 21 hygienist
+  """
+
+test "a draft that breaks the lunch limit is told apart from a revision that keeps it"
+    with scenarios {
+  with_files(() => {
+    write_file("office", two_chair_office)
+    write_file("draft", "10:50 cleaning\n10:50 cleaning\n12:40 cleaning\n12:40 cleaning\n")
+    outcome = run_command("revise office draft --days 2")
+    output = outcome.stdout
+    expect outcome.exit_code == 0
+    expect figures(output, "Expected", "Lunch overrun") == ["11.0", "0.0"]
+    expect figures(output, "Expected", "Days with overtime") == ["100.0%", "0.0%"]
+    for heading in ["Expected", "If nobody", "If each step", "On days that"] {
+      expect figures(output, heading, "Overtime") == ["1.0", "0.0"]
+      expect figures(output, heading, "Days at most 5 min into lunch") == ["0.0%", "100.0%"]
+    }
+
+    expect output.contains("\nNobody waited.\n")
+    expect output.lines().last_items(2) == [
+      "The draft breaks the lunch limit (at most 5 min into lunch on 100% of days).",
+      "The revised template keeps the lunch limit (at most 5 min into lunch on 100% of days).",
+    ]
+  })
+}
+
+test "a day that ends exactly on the lunch limit is reported as keeping it" with scenarios {
+  with_files(() => {
+    (limit, share, verb) = each((11, "100.0%", "keeps"), (10, "0.0%", "breaks"))
+    write_file("office", two_chair_office.replace("lunch-limit 5", "lunch-limit {limit}"))
+    write_file("draft", "10:50 cleaning\n")
+    output = run_command("replay office draft --days 2").stdout
+    expect figures(output, "Expected", "Days at most {limit} min into lunch") == [share]
+    expect output.contains("\nThe draft {verb} the lunch limit")
+  })
+}
+
+test "timeline names the right hygienist, set and cause when there are several" with scenarios {
+  with_files(() => {
+    write_file(
+      "office",
+      two_chair_office.replace("chairs 2", "chairs 4") + """
+
+        set mirror count 3 sterilize 0
+        set scaler count 1 sterilize 5
+        visit check
+          step look 5 hygienist mirror
+          step rest 5 nobody
+          step advise 30 hygienist
+        visit scaling
+          step scale 10 hygienist mirror scaler
+        """,
+    )
+    write_file("draft", "09:00 check\n09:00 check\n09:00 scaling\n09:00 scaling\n")
+    expect run_command("timeline office draft") == CommandResult {
+      stdout: """
+        09:00 check: on time, chair 1, mirror set 1
+          09:00-09:05  look (hygienist 1)
+          09:05-09:10  rest
+          09:10-09:40  advise (hygienist 2)
+        09:00 check: on time, chair 2, mirror set 2
+          09:00-09:05  look (hygienist 2)
+          09:05-09:10  rest
+          09:10-09:15  waits for a hygienist
+          09:15-09:45  advise (hygienist 1)
+        09:00 scaling: on time, chair 3, mirror set 3, scaler set 1
+          09:00-09:05  waits for a hygienist
+          09:05-09:15  scale (hygienist 1)
+        09:00 scaling: on time, chair 3, mirror set 1, scaler set 1
+          09:00-09:05  waits for a sterile mirror set
+          09:05-09:20  waits for a sterile scaler set
+          09:20-09:40  waits for a hygienist
+          09:40-09:50  scale (hygienist 2)
+
+        """,
+    }
+  })
+}
+
 // The draft's one visit always runs past closing, by as much as the day's luck has it.
 const chancy_office = """
   hours 09:00-13:00
@@ -277,6 +365,13 @@ test "a lunch limit that can't be met leaves the draft as it was, and exits with
       stdout: "09:10 implant\n",
       stderr: "chairside: no changes were found that meet the lunch limit, so the draft is unchanged\n",
     }
+
+    reported = run_command("revise office draft --days 3")
+    expect reported.exit_code == 1
+    expect reported.stdout.contains(
+      "\nKept 0 changes, and rejected 1 for breaking the lunch limit.\n"
+    )
+    expect reported.stdout.contains("\nThe revised template breaks the lunch limit")
   })
 }
 

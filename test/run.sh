@@ -54,5 +54,11 @@ expect_text out 'The draft keeps the lunch limit'
 expect_exit 2 "$PROGRAM" timeline "$office" missing
 expect_text err 'no such file or folder'
 
+# A revision that can't be saved, as on a full disk, mustn't look as if it was.
+if [ -w /dev/full ]; then
+  expect_exit 3 sh -c '"$@" > /dev/full' sh "$PROGRAM" revise "$office" "$draft" --days 1 --template-only
+  expect_text err 'the output is incomplete'
+fi
+
 expect_exit 0 "$PROGRAM" --help
 expect_text out usage
