@@ -87,6 +87,10 @@ pub fn Hours.is_slot(self, time: Int) -> Bool {
   claim if result and time < @lunch_starts { (time - @opens) % @grid == 0 }
   claim if result and time >= @lunch_ends { (time - @lunch_ends) % @grid == 0 }
 
+  // And every such time is a slot.
+  claim if @opens <= time < @lunch_starts and (time - @opens) % @grid == 0 { result }
+  claim if @lunch_ends <= time < @closes and (time - @lunch_ends) % @grid == 0 { result }
+
   if time < @lunch_starts {
     time >= @opens and (time - @opens) % @grid == 0
   } else {

@@ -93,3 +93,28 @@ test "a required setting that's left out is named" {
   keyword = each("hours", "lunch", "lunch-limit", "grid", "chairs", "hygienists")
   expect complaint(settings.replace("{keyword} ", "# ")) == "there's no \"{keyword}\" line"
 }
+
+type SetName = basic | scaler | surgical
+type StepSets = List<List<SetName>> where 1 <= it.size <= 8
+
+// The replay is proved to hold a visit's tray. This shows that the tray is what the file asks for.
+test "a tray has just the sets that the steps name, each until its last mention" (steps: StepSets) {
+  var text: Text = settings
+  for name in SetName.all { text.add("set {name.name} count 1 sterilize 5\n") }
+  text.add("visit other\nstep a 5 nobody basic\nvisit checkup\n")
+  for names in steps {
+    words = SetName.all.filter(name => names.has(name)).map(name => name.name)
+    text.add("step a 5 nobody {words.join(" ")}\n")
+  }
+
+  wanted = SetName.all.filter_map(name => {
+    TraySet { kind: Int(name), last_step: try steps.find_last_where(names => names.has(name)) }
+  })
+
+  expect parse(text).visit_types[1].tray.sorted_by(set => set.kind) == wanted
+}
+
+test "a kind of set can't be given twice, with two counts or sterilizing times" {
+  expect complaint(settings + "set kit count 1 sterilize 5\nset kit count 1 sterilize 50")
+    == `8: "set kit" is given twice`
+}
