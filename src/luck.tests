@@ -57,3 +57,23 @@ test "taking away lateness or varying lengths leaves the rest of a day's luck" (
       == [PatientLuck { ..drawn, lengths: [usual] }]
   }
 }
+
+test "two patients of one type have luck of their own" {
+  clinic = unreliable_patients()
+  days = draw_days(clinic, samples.bookings(clinic, "09:00 exam, 09:10 exam"), 1, 10_000)
+  both_miss = days.count(day => day.by_type[0].all(patient => not patient.comes))
+  both_late = days.count(day => day.by_type[0].all(patient => patient.lateness > 0))
+  expect is_near(both_miss, 10_000, 0.10 * 0.10) and is_near(both_late, 10_000, 0.25 * 0.25)
+}
+
+test "lateness and lengths reach both ends of their own ranges, and go no further" {
+  clinic = unreliable_patients()
+  days = draw_days(clinic, samples.bookings(clinic, "09:00 exam, 09:10 filling"), 1, 10_000)
+  lateness = days.map(day => day.by_type[0][0].lateness).filter(minutes => minutes > 0)
+  expect lateness.min() == 5 and lateness.max() == 30
+
+  for (visit_type, shortest, longest) in [(0, 3, 9), (1, 10, 40)] {
+    lengths = days.map(day => day.by_type[visit_type][0].lengths[0])
+    expect lengths.min() == shortest and lengths.max() == longest
+  }
+}

@@ -133,3 +133,20 @@ test "a change is kept if it saves a tenth of a minute a day, and not if it save
   )
   expect judge(clinic, before, others + [last_day]) == verdict
 }
+
+// With no more days than a sample has, the screening sees them all, and can't hide a change.
+test "the search only stops when no shift, swap or slide saves anything" (seed: u32) {
+  (clinic, draft) = samples.invented(seed)
+  days = luck.draw_days(clinic, draft, seed, 3)
+  plan = revise(clinic, draft, days).plan
+  cost = score.cost(clinic, score.outcomes(clinic, plan, days))
+  for change in plan.possible_changes() {
+    after = score.outcomes(clinic, plan.changed(change) else panic("it can be made"), days)
+    expect score.cost(clinic, after) >= cost or not score.keeps_lunch(clinic.lunch_limit, after)
+  }
+}
+
+test "the rounds take turns at the days, so that each day gets into a sample" {
+  screened = [0, 1, 2].flat_map(round => sample_days(150, round))
+  expect screened == List.filled_by(3 * sample_size, at => at % 150)
+}
