@@ -106,7 +106,6 @@ pub fn replay(clinic: Office, plan: Template, luck: Luck) -> Day {
     present.retain(patient => patient.stage is not :gone)
     for at, edit patient in present {
       invariant run.now == now and is_sound(roster, run.day, now, expected, present)
-      invariant every other in present { other.stage is not :gone }
 
       spec before = run
       spec were = present
@@ -118,14 +117,11 @@ pub fn replay(clinic: Office, plan: Template, luck: Luck) -> Day {
     for at, edit patient in present {
       invariant run.now == now and is_sound(roster, run.day, now, expected, present)
       invariant every other in present[..at] { other.can_rest_until(next_event) }
-      invariant every other in present { other.stage is not :gone }
       invariant if next_event is some(next) {
         next >= now
       } else {
         every other in present[..at] { other.is_blocked(run.day, now) }
       }
-
-      invariant every other in expected { next_event is some(next) and next <= other.arrival }
 
       spec before = run
       spec were = present
@@ -159,7 +155,6 @@ fn arrivals(clinic: Office, plan: Template, luck: Luck) -> List<Patient> {
   var patients = List<Patient>()
   var seen_of_type = List.filled(clinic.visit_types.size, 0)
   for visit, booking in plan.bookings {
-    invariant seen_of_type.size == clinic.visit_types.size
     invariant every visit_type, seen in seen_of_type {
       seen == plan.bookings[..visit].count(other => other.visit_type == visit_type)
     }
@@ -169,9 +164,6 @@ fn arrivals(clinic: Office, plan: Template, luck: Luck) -> List<Patient> {
     }
 
     invariant are_distinct(patients)
-    invariant every earlier in 0..visit {
-      appointment(clinic, plan, luck, earlier) is none or has_visit(patients, earlier)
-    }
 
     own_luck = luck.by_type[booking.visit_type][seen_of_type[booking.visit_type]]
     seen_of_type[booking.visit_type] += 1
@@ -230,9 +222,7 @@ fn take_back_sets(edit sets: List<Pool>, tray: [TraySet], step: Size, visit: Siz
   proved require has_distinct_kinds(tray)
   claim took_back_sets(sets, old sets, tray, step, visit, now)
 
-  for at, set in tray {
-    invariant took_back_sets(sets, old sets, tray[..at], step, visit, now)
-
+  for set in tray {
     if set.last_step == step { sets[set.kind].take_back(visit, now) }
   }
 }
@@ -276,11 +266,7 @@ fn lend_sets(edit sets: List<Pool>, tray: [TraySet], visit: Size, now: Int) {
   proved require has_distinct_kinds(tray)
   claim lent_sets(sets, old sets, tray, visit, now)
 
-  for at, set in tray {
-    invariant lent_sets(sets, old sets, tray[..at], visit, now)
-
-    lend_ready(edit sets[set.kind], visit, now)
-  }
+  for set in tray { lend_ready(edit sets[set.kind], visit, now) }
 }
 
 fn Replay.start_step(edit self, edit patient: Patient) {
