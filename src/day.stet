@@ -57,9 +57,11 @@ type Replay { day: Day, walk: Minutes, now: Int = 0, dentist_chair: Size? = none
 
 // `luck` has to be drawn for a template with the same visits.
 pub fn replay(clinic: Office, plan: Template, luck: Luck) -> Day {
+  // A pool never double-books or cuts cleaning short, and these have the office's own numbers.
   claim result.has_pools_of(clinic)
 
-  // Everyone who comes is seen in full, and nothing is recorded of anyone else.
+  // Everyone who comes gets every step, with the chair, staff and sets that it needs, and spends
+  // each other minute of their stay in one wait. Nothing is recorded of anyone else.
   claim every visit: Size {
     result.history(visit).is_whole(appointment(clinic, plan, luck, visit))
   }

@@ -57,7 +57,14 @@ pub spec fn History.holds_nothing(self) -> Bool {
 }
 
 pub spec fn History.is_blank(self) -> Bool {
-  @treatments.is_empty() and @waits.is_empty() and @stays.is_empty() and @holds_nothing()
+  @treatments.is_empty()
+    and @waits.is_empty()
+    and @stays.is_empty()
+    and @holds_nothing()
+    and @dentist.loans.is_empty()
+    and @hygienists.loans.is_empty()
+    and @chairs.loans.is_empty()
+    and every kind in @sets { kind.loans.is_empty() }
 }
 
 // Whether one unit was the visit's from the start of the step to its end, or still is.
