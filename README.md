@@ -66,22 +66,42 @@ A length is whole minutes, either fixed (`5`) or shortest-usual-longest (`15-20-
 
 ## What's proved, and what's only tested
 
-Proved, for every input:
-- In the day's record of who has what, no dentist, hygienist, chair or set is lent to two visits at
-  once, and none is lent again before its sterilizing or wiping time is up.
-- The search returns just as many visits of each type as the draft has.
+Proved of every replayed day, for any office, template and luck ([src/day_rules.stet](src/day_rules.stet)
+has the exact terms):
+- Each step is done with a chair, the staff that it calls for, and the sets on its visit's tray.
+- No dentist, hygienist, chair or set serves two visits at once, and none is used again before its
+  sterilizing or wiping time is up. There's one dentist, and the other counts and times are the office's.
+- So in no minute do the steps under way, with the cleaning after them, need more than the office has.
+- Every patient who comes gets every step once, in order and at its full length. Nobody is left
+  waiting when the day ends, and a missed visit uses nothing.
+- Each minute from a patient's arrival until they leave is in exactly one step or one wait.
+
+Proved of the score:
+- A day's lunch overrun is exactly how far into lunch the last morning patient leaves, where that's
+  anyone booked before lunch, however late they come. Its overtime is the same for everyone and closing.
+- A template's score is all of its waiting, plus its overrun and overtime times `overtime-weight`.
+- The lunch limit counts as kept exactly when no more days run over it than its share allows.
+
+Proved of the search:
+- It returns just as many visits of each type as the draft has.
 - Every booking in a template is on the grid, in opening hours and outside lunch.
-- The search returns a template that keeps the lunch limit on the rehearsed days, or else the draft
+- It returns a template that keeps the lunch limit on the rehearsed days, or else the draft
   itself. Other days may go worse, so the report also shows days that the search didn't see.
 - If the draft keeps the limit, the revision's score on those days is no worse.
 
-Only tested:
-- That each step is done while its visit has the chair, staff and sets, and that the counts and
-  sterilizing times are the ones in your file.
-- That the replay times every step and wait correctly, which the last two proofs rely on. It's
-  compared with a minute-by-minute model, on invented offices.
-- That the score adds up waiting and late finishes as described, and that the search improves it.
-- Reading the files, the odds of the random draws, and everything that's printed.
+The proofs start from the office and the draft as they were read, and stop before anything is printed.
+They're about the runs that finish, and don't show that the program never crashes or runs forever.
 
-Checked on every run: that a visit only gives back what it has, that time never goes backward, and
-that nobody is left waiting when the day ends.
+Only tested:
+- Reading the files, including that a visit's tray has the sets that its steps name.
+- That nobody waits longer than they have to, who goes first, that a patient keeps one chair between
+  steps, when the dentist walks, and that a wait is put down to the right cause. The replay is
+  compared with a minute-by-minute model, on invented offices.
+- That the search improves the score, tries shifts, swaps and slides, and finds a template that keeps
+  the lunch limit. One that never changed anything would meet the proofs.
+- The odds of the random draws, and which days `--seed`, `--days` and `--day` choose.
+- The report's averages, everything that's printed, and the exit codes.
+
+Checked on every run: that the office as it was read has at least one of everything that its visits
+need, and no kind of set twice on a tray. The replay's proofs rely on that. The replay also stops if it
+would lend what isn't ready, take back what a visit doesn't have, or turn the clock back on a loan.
