@@ -355,6 +355,14 @@ test "a revised template can be saved and used as the next draft" with scenarios
   })
 }
 
+test "a comment in a draft with CR line ends doesn't swallow the bookings after it" with scenarios {
+  with_files(() => {
+    write_file("draft", "09:00 exam  # a regular\r09:30 exam\r10:00 exam\r")
+    expect run_command("revise office draft --days 1 --template-only")
+      == CommandResult { stdout: "09:00 exam\n09:30 exam\n10:00 exam\n" }
+  })
+}
+
 test "a lunch limit that can't be met leaves the draft as it was, and exits with 1" with scenarios {
   with_files(() => {
     short_afternoon = fixed_office.replace("09:00-13:00", "09:00-12:10")
