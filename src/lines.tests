@@ -41,3 +41,30 @@ test "a missing word and a spare word are both named" {
 }
 
 expect split("ok\nvisit \u{1b}[2J") fails Mistake { line: 2, .. }
+
+// Everything that Unicode counts as the end of a line.
+table LineEnd         | text: Str {
+  line_feed           | "\n"
+  windows             | "\r\n"
+  carriage_return     | "\r"
+  vertical_tab        | "\u{b}"
+  form_feed           | "\u{c}"
+  next_line           | "\u{85}"
+  line_separator      | "\u{2028}"
+  paragraph_separator | "\u{2029}"
+}
+
+data WrittenLine { has_words: Bool, has_comment: Bool, end: LineEnd }
+
+test "every line that's written is read, whatever ends it" (written: List<WrittenLine>) {
+  var text = "", wanted = List<(Int, Text)>()
+  for index, line in written {
+    text.add(if line.has_words { "booking {index}" } else { " " })
+    if line.has_comment { text.add("# a note") }
+    text.add(line.end.text)
+    if line.has_words { wanted.push((index + 1, "booking {index}")) }
+  }
+
+  expect split(text).map(line => (line.number, line.words.map(word => "{word}").join(" ")))
+    == wanted
+}
