@@ -38,3 +38,4 @@
   it may instead save that much of patients' time in lunch or after closing.
 - Percentages in a report are rounded down, so a missed lunch limit never looks met.
 - Full-width digits, signs and spaces are read as the ordinary ones. An empty draft is refused.
+- A line, and any comment on it, ends at LF, CR, CR LF or any of Unicode's other line ends.

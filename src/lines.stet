@@ -13,7 +13,7 @@ pub type Line { number: Int, words: Deque<Text> }
 // Returns the lines that have any words, without their comments. Full-width digits, signs and
 // spaces, which a Japanese keyboard often types, are read as the ordinary ones.
 pub fn split(text: Str) -> List<Line> {
-  plain = unicode.nfkc(text.trim_prefix("\u{feff}"))
+  plain = with_plain_line_ends(unicode.nfkc(text.trim_prefix("\u{feff}")))
   var lines = List<Line>()
   for index, whole_line in plain.lines() {
     (content, _) = whole_line.cut('#')
@@ -30,6 +30,16 @@ pub fn split(text: Str) -> List<Line> {
   }
 
   lines
+}
+
+// Turns each of Unicode's line ends into LF, so that a comment stops where its line does.
+fn with_plain_line_ends(text: Str) -> Text {
+  var plain = text.replace("\r\n", "\n")
+  for line_end in ["\r", "\u{b}", "\u{c}", "\u{85}", "\u{2028}", "\u{2029}"] {
+    plain = plain.replace(line_end, "\n")
+  }
+
+  plain
 }
 
 pub fn Line.mistake(self, message: Str) -> Mistake { Mistake { line: @number, message } }
