@@ -40,6 +40,25 @@ test "a change that would cut waiting is rejected if it breaks the lunch limit" 
   expect lax_outcomes[0].lunch_overrun == 60 and lax_outcomes[0].waiting == 20
 }
 
+test "a change that's rejected in two rounds is counted once" {
+  // There's one slot in each session. The short visit moves to the morning, which takes a second
+  // round to follow up. A long one would save more, but would run into lunch.
+  clinic = Office {
+    ..samples.short_day(
+      "chairs 2\nhygienists 1\novertime-weight 0\n"
+        + "visit long\nstep a 70 dentist\nvisit short\nstep a 10 hygienist",
+      lunch_limit: "0 100%",
+    ),
+    hours: office.Hours { opens: 540, lunch_starts: 600, lunch_ends: 720, closes: 780, grid: 60 },
+  }
+
+  (revision, _) = revised(clinic, "12:00 long, 12:00 long, 12:00 short")
+  expect revision.plan == samples.bookings(clinic, "09:00 short, 12:00 long, 12:00 long")
+
+  // The two are shifting a long visit, and swapping it with the short one.
+  expect revision.rejected_for_lunch == 2
+}
+
 test "two patients who leave equally late are both moved" {
   clinic = samples.short_day("chairs 2\nhygienists 2\nvisit a\nstep clean 30 hygienist")
   (_, outcomes) = revised(clinic, each("10:50 a, 10:50 a", "12:50 a, 12:50 a"))
