@@ -36,6 +36,7 @@
 - A visit may be moved anywhere in the day, even across lunch.
 - Within the lunch limit, a change is kept if it saves a tenth of a minute a day. If it costs nothing,
   it may instead save that much of patients' time in lunch or after closing.
+- A change that's rejected for breaking the lunch limit is counted once, however often it's tried.
 - Percentages in a report are rounded down, so a missed lunch limit never looks met.
 - Full-width digits, signs and spaces are read as the ordinary ones. An empty draft is refused.
 - A line, and any comment on it, ends at LF, CR, CR LF or any of Unicode's other line ends.

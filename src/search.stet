@@ -17,7 +17,7 @@ pub data Revision {
   plan: Template,
   keeps_lunch: Bool = true,  // if not, `plan` is the draft
   kept: Int = 0,
-  rejected_for_lunch: Int = 0,  // changes that would otherwise have been kept
+  rejected_for_lunch: Int = 0,  // different changes that would otherwise have been kept
 }
 
 pub fn revise(clinic: Office, draft: Template, days: [Luck]) -> Revision {
@@ -37,6 +37,7 @@ pub fn revise(clinic: Office, draft: Template, days: [Luck]) -> Revision {
   var revision = Revision { plan: draft }
   var outcomes = score.outcomes(clinic, draft, days)
   spec draft_outcomes = outcomes
+  var rejected = Set<Change>()
   var round = 0
   loop {
     invariant is_no_worse(clinic, draft_outcomes, outcomes)
@@ -51,7 +52,7 @@ pub fn revise(clinic: Office, draft: Template, days: [Luck]) -> Revision {
           revision.kept += 1
           outcomes = candidate_outcomes
         }
-        :breaks_lunch => revision.rejected_for_lunch += 1
+        :breaks_lunch => rejected.add(change)
         :no_better => {}
       }
     }
@@ -60,6 +61,7 @@ pub fn revise(clinic: Office, draft: Template, days: [Luck]) -> Revision {
     round += 1
   }
 
+  revision.rejected_for_lunch = rejected.size
   if score.keeps_lunch(clinic.lunch_limit, outcomes) { return revision }
   Revision { plan: draft, keeps_lunch: false, rejected_for_lunch: revision.kept }
 }
