@@ -75,6 +75,16 @@ test "a draft that breaks a strict limit on only a few days is mended" {
   expect after.all(outcome => outcome.lunch_overrun == 0)
 }
 
+test "overtime that comes on few days is cut, wherever those days fall" {
+  clinic = one_chair("30")
+  draft = samples.bookings(clinic, "12:30 a")
+  var days = luck.draw_days(clinic, draft, 1, 200)
+  days[each(0, 100, 199)].by_type[0][0].lateness = 30
+
+  plan = revise(clinic, draft, days).plan
+  expect score.outcomes(clinic, plan, days).sum(outcome => outcome.overtime) == 0
+}
+
 test "the revision has the same visits on the grid, keeps lunch and is no worse" (seed: u32) {
   (clinic, draft) = samples.invented(seed)
   days = luck.draw_days(clinic, draft, seed, 4)
