@@ -34,6 +34,19 @@ pub fn revise(clinic: Office, draft: Template, days: [Luck]) -> Revision {
       <= score.cost(clinic, score.outcomes(clinic, draft, days))
   }
 
+  // No shift, swap or slide is left that keeps the limit and saves a tenth of a minute a day.
+  claim if result.keeps_lunch {
+    every change in result.plan.possible_changes() {
+      if result.plan.changed(change) is some(candidate) {
+        not is_clear_gain(
+          clinic,
+          score.outcomes(clinic, result.plan, days),
+          score.outcomes(clinic, candidate, days),
+        )
+      }
+    }
+  }
+
   var revision = Revision { plan: draft }
   var outcomes = score.outcomes(clinic, draft, days)
   spec draft_outcomes = outcomes
@@ -71,6 +84,11 @@ spec fn is_no_worse(clinic: Office, before: [Outcome], after: [Outcome]) -> Bool
     score.keeps_lunch(clinic.lunch_limit, after)
       and score.cost(clinic, after) <= score.cost(clinic, before)
   }
+}
+
+spec fn is_clear_gain(clinic: Office, before: [Outcome], after: [Outcome]) -> Bool {
+  saving = score.cost(clinic, before) - score.cost(clinic, after)
+  score.keeps_lunch(clinic.lunch_limit, after) and saving > 0 and saving * 10 >= before.size
 }
 
 type Verdict = better | no_better | breaks_lunch
