@@ -88,6 +88,8 @@ Proved of the search:
 - It returns a template that keeps the lunch limit on the rehearsed days, or else the draft
   itself. Other days may go worse, so the report also shows days that the search didn't see.
 - If the draft keeps the limit, the revision's score on those days is no worse.
+- If the revision keeps the limit, then no one change on the search's list would also keep it and save
+  a tenth of a minute a day, on those days.
 
 The proofs start from the office and the draft as they were read, and stop before anything is printed.
 They're about the runs that finish, and don't show that the program never crashes or runs forever.
@@ -97,8 +99,8 @@ Only tested:
 - That nobody waits longer than they have to, who goes first, that a patient keeps one chair between
   steps, when the dentist walks, and that a wait is put down to the right cause. The replay is
   compared with a minute-by-minute model, on invented offices.
-- That the search improves the score, tries shifts, swaps and slides, and finds a template that keeps
-  the lunch limit. One that never changed anything would meet the proofs.
+- That the search's list has the shifts, swaps and slides that it should, and that it finds a template
+  that keeps the lunch limit when the draft doesn't. One that always gave up then would meet the proofs.
 - The odds of the random draws, and which days `--seed`, `--days` and `--day` choose.
 - The report's averages, everything that's printed, and the exit codes.
 

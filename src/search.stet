@@ -1,7 +1,8 @@
 // Improves a draft by one change at a time, until no change helps.
 //
 // Each round screens every possible change on a small sample of the days. Then it tries the
-// promising ones, best first, on all of the days, and only that decides whether one is kept.
+// promising ones, best first, on all of the days, and only that decides whether one is kept. A
+// sample can miss a rare delay, so if none is kept, the round goes on to try every change.
 import parallel
 import ./luck { Luck }
 import ./office { Office }
@@ -47,36 +48,67 @@ pub fn revise(clinic: Office, draft: Template, days: [Luck]) -> Revision {
     }
   }
 
-  var revision = Revision { plan: draft }
-  var outcomes = score.outcomes(clinic, draft, days)
-  spec draft_outcomes = outcomes
-  var rejected = Set<Change>()
+  var search = Search { plan: draft, outcomes: score.outcomes(clinic, draft, days) }
+  spec draft_outcomes = search.outcomes
   var round = 0
   loop {
-    invariant is_no_worse(clinic, draft_outcomes, outcomes)
+    invariant same_visits(search.plan, draft) and search.plan.hours == draft.hours
+    invariant search.outcomes == score.outcomes(clinic, search.plan, days)
+    invariant is_no_worse(clinic, draft_outcomes, search.outcomes)
 
-    kept_before = revision.kept
-    for change in promising_changes(clinic, revision.plan, days, outcomes, round) {
-      candidate = revision.plan.changed(change) else continue  // Its booking has moved since.
-      candidate_outcomes = score.outcomes(clinic, candidate, days)
-      match judge(clinic, outcomes, candidate_outcomes) {
-        :better => {
-          revision.plan = candidate
-          revision.kept += 1
-          outcomes = candidate_outcomes
-        }
-        :breaks_lunch => rejected.add(change)
-        :no_better => {}
-      }
-    }
-
-    if revision.kept == kept_before { break }
+    promising = promising_changes(clinic, search.plan, days, search.outcomes, round)
+    has_improved = search.try_each(clinic, days, promising)
+      or search.try_each(clinic, days, search.plan.possible_changes())
+    if not has_improved { break }
     round += 1
   }
 
-  revision.rejected_for_lunch = rejected.size
-  if score.keeps_lunch(clinic.lunch_limit, outcomes) { return revision }
-  Revision { plan: draft, keeps_lunch: false, rejected_for_lunch: revision.kept }
+  if not score.keeps_lunch(clinic.lunch_limit, search.outcomes) {
+    return Revision { plan: draft, keeps_lunch: false, rejected_for_lunch: search.kept }
+  }
+
+  Revision { plan: search.plan, kept: search.kept, rejected_for_lunch: search.rejected.size }
+}
+
+// The best template so far, and how it does on each of the days.
+type Search {
+  plan: Template,
+  outcomes: List<Outcome>,
+  kept: Int = 0,
+  rejected: Set<Change> = Set(),
+}
+
+// Tries the changes in turn on all of the days, and keeps each that helps. Returns whether any did.
+fn Search.try_each(edit self, clinic: Office, days: [Luck], changes: [Change]) -> Bool {
+  proved require @outcomes == score.outcomes(clinic, @plan, days)
+  claim @outcomes == score.outcomes(clinic, @plan, days)
+  claim same_visits(@plan, old @plan) and @plan.hours == old @plan.hours
+  claim is_no_worse(clinic, old @outcomes, @outcomes)
+  claim if not result {
+    @plan == old @plan and every change in changes {
+      if @plan.changed(change) is some(candidate) {
+        not is_clear_gain(clinic, @outcomes, score.outcomes(clinic, candidate, days))
+      }
+    }
+  }
+
+  var has_improved = false
+  for change in changes {
+    candidate = @plan.changed(change) else continue  // Its booking has moved since.
+    outcomes = score.outcomes(clinic, candidate, days)
+    match judge(clinic, @outcomes, outcomes) {
+      :better => {
+        @plan = candidate
+        @outcomes = outcomes
+        @kept += 1
+        has_improved = true
+      }
+      :breaks_lunch => @rejected.add(change)
+      :no_better => {}
+    }
+  }
+
+  has_improved
 }
 
 spec fn is_no_worse(clinic: Office, before: [Outcome], after: [Outcome]) -> Bool {
@@ -96,6 +128,7 @@ type Verdict = better | no_better | breaks_lunch
 // Compares the same days before and after a change.
 fn judge(clinic: Office, before: [Outcome], after: [Outcome]) -> Verdict {
   claim if result is :better { is_no_worse(clinic, before, after) }
+  claim if is_clear_gain(clinic, before, after) { result is :better }
 
   keeps_lunch = score.keeps_lunch(clinic.lunch_limit, after)
   if not score.keeps_lunch(clinic.lunch_limit, before) {
