@@ -103,6 +103,18 @@ test "the revision has the same visits on the grid, keeps lunch and is no worse"
   }
 }
 
+test "an overfull morning is mended when the afternoon is short" {
+  // Only two of these fit before lunch, however they're spread out.
+  clinic = Office {
+    ..one_chair("60", "0 100%"),
+    hours: office.Hours { opens: 540, lunch_starts: 660, lunch_ends: 720, closes: 760, grid: 10 },
+  }
+
+  (revision, outcomes) = revised(clinic, "09:00 a, 09:00 a, 09:00 a")
+  expect revision.keeps_lunch
+  expect outcomes == [Outcome { overtime: 20, stayed_after_closing: 20 }]
+}
+
 test "a draft comes back unchanged if no changes reach the lunch limit" {
   // Only the afternoon could hold this visit, and no single shift lands on its one slot.
   clinic = Office {
