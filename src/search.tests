@@ -1,3 +1,5 @@
+import random
+import ./clock
 import ./luck
 import ./samples
 
@@ -113,6 +115,23 @@ test "an overfull morning is mended when the afternoon is short" {
   (revision, outcomes) = revised(clinic, "09:00 a, 09:00 a, 09:00 a")
   expect revision.keeps_lunch
   expect outcomes == [Outcome { overtime: 20, stayed_after_closing: 20 }]
+}
+
+// With one step each and nobody late, moving a patient to the afternoon can't hold up the morning.
+test "the lunch limit is met however long the sessions, the grid and the visits are" (seed: u32) {
+  var rng = random.new(seed)
+  lunch_starts = 540 + rng.between(1, 240)
+  lunch_ends = lunch_starts + rng.between(1, 90)
+  closes = lunch_ends + rng.between(1, 120)
+  clinic = Office {
+    ..one_chair("{rng.between(1, 300)}", "0 100%"),
+    hours: office.Hours { opens: 540, lunch_starts, lunch_ends, closes, grid: rng.between(1, 30) },
+  }
+
+  slots = clinic.hours.slots()
+  draft = List.filled_by(rng.between(1, 5), _ => "{clock.format(slots[rng.below(slots.size)])} a")
+  (_, outcomes) = revised(clinic, draft.join(","))
+  expect outcomes[0].lunch_overrun == 0
 }
 
 test "a draft comes back unchanged if no changes reach the lunch limit" {
