@@ -1,6 +1,7 @@
 // These tests run the real main on a simulated machine.
 import server/scenarios { CommandResult, run_command, start_command, write_file }
 import ./clock
+import ./samples
 
 // Nothing here is left to chance, so every figure below can be worked out by hand.
 const fixed_office = """
@@ -363,14 +364,14 @@ test "a comment in a draft with CR line ends doesn't swallow the bookings after 
   })
 }
 
-test "a lunch limit that can't be met leaves the draft as it was, and exits with 1" with scenarios {
+test "a lunch limit that isn't reached leaves the draft as it was, and exits with 1"
+    with scenarios {
   with_files(() => {
-    short_afternoon = fixed_office.replace("09:00-13:00", "09:00-12:10")
-    write_file("office", short_afternoon + "\nvisit implant\nstep drill 200 dentist")
-    write_file("draft", "09:10 implant\n")
+    write_file("office", samples.stuck_office)
+    write_file("draft", samples.stuck_draft)
     expect run_command("revise office draft --days 3 --template-only") == CommandResult {
       exit_code: 1,
-      stdout: "09:10 implant\n",
+      stdout: samples.stuck_draft,
       stderr: "chairside: no changes were found that meet the lunch limit, so the draft is unchanged\n",
     }
 

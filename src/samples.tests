@@ -12,6 +12,30 @@ pub fn short_day(rest: Str, lunch_limit: Str = "10 90%") -> Office {
   office_file.parse(hours + rest) catch e { panic("{e.message}") }
 }
 
+// No single change mends this draft's lunch overrun. There's one slot in each session, and moving
+// either of the first two visits holds up the other's last step. Moving the third only helps a
+// little.
+pub const stuck_office = """
+  hours 09:00-12:00
+  lunch 11:00-11:10
+  lunch-limit 5 100%
+  grid 120
+  chairs 3
+  hygienists 1
+  visit crown
+    step prepare 60 dentist
+    step set 71 nobody
+    step polish 1 hygienist
+  visit whitening
+    step apply 60 hygienist
+    step soak 71 nobody
+    step check 1 dentist
+  visit recovery
+    step rest 200 nobody
+  """
+
+pub const stuck_draft = "09:00 crown\n09:00 whitening\n09:00 recovery\n"
+
 // Reads bookings that are separated by commas.
 pub fn bookings(clinic: Office, list: Str) -> Template {
   template.parse(clinic, list.replace(",", "\n")) catch e { panic("{e.message}") }

@@ -1,6 +1,7 @@
 import random
 import ./clock
 import ./luck
+import ./office_file
 import ./samples
 
 fn one_chair(length: Str, lunch_limit: Str = "10 90%", weight: Int = 3) -> Office {
@@ -134,16 +135,23 @@ test "the lunch limit is met however long the sessions, the grid and the visits 
   expect outcomes[0].lunch_overrun == 0
 }
 
-test "a draft comes back unchanged if no changes reach the lunch limit" {
-  // Only the afternoon could hold this visit, and no single shift lands on its one slot.
+test "a visit that only the afternoon could hold is moved to its one slot" {
   clinic = Office {
     ..one_chair("200"),
     hours: office.Hours { opens: 540, lunch_starts: 660, lunch_ends: 720, closes: 730, grid: 10 },
   }
 
+  // Going back to 09:40 would cut the minutes of finishing late from 190 to 170, so it's rejected.
   (revision, _) = revised(clinic, "09:10 a")
+  expect revision
+    == Revision { plan: samples.bookings(clinic, "12:00 a"), kept: 1, rejected_for_lunch: 1 }
+}
+
+test "a draft comes back unchanged if no changes reach the lunch limit" {
+  clinic = office_file.parse(samples.stuck_office)
+  (revision, _) = revised(clinic, samples.stuck_draft)
   expect revision == Revision {
-    plan: samples.bookings(clinic, "09:10 a"),
+    plan: samples.bookings(clinic, samples.stuck_draft),
     keeps_lunch: false,
     rejected_for_lunch: 1,
   }

@@ -118,7 +118,8 @@ pub fn Template.changed(self, change: Change) -> Template? {
 }
 
 // Returns the changes that are worth trying: slides, every swap that makes a difference, and each
-// booking's shifts by 1, 2, 4, 8 or more slots either way. A shift may cross lunch.
+// booking's shifts by 1, 2, 4, 8 or more slots either way. A shift may cross lunch. A morning
+// booking whose shifts all miss the afternoon is offered the first slot after lunch.
 pub fn Template.possible_changes(self) -> List<Change> {
   slots = @hours.slots()
   var distinct = @bookings
@@ -127,12 +128,18 @@ pub fn Template.possible_changes(self) -> List<Change> {
   var changes = List<Change>()
   for at, booking in distinct {
     slot = slots.find(booking.start) else panic("every booking is on the grid")
-    var distance = 1
+    var distance = 1, latest = booking.start
     while distance < slots.size {
       if slots.get(slot - distance) is some(earlier) { changes.push(:shift(booking, earlier)) }
-      if slots.get(slot + distance) is some(later) { changes.push(:shift(booking, later)) }
+      if slots.get(slot + distance) is some(later) {
+        changes.push(:shift(booking, later))
+        latest = later
+      }
+
       distance *= 2
     }
+
+    if latest < @hours.lunch_ends { changes.push(:shift(booking, @hours.lunch_ends)) }
 
     for other in distinct[at + 1..] {
       if other.start != booking.start and other.visit_type != booking.visit_type {
