@@ -36,7 +36,7 @@ much slower with more bookings: twice the example's takes most of a minute, whic
 It finds a good template and not always the best, so another seed may find a better one.
 
 The exit code is 1 if no template was found that keeps the lunch limit, 2 for a mistake in the
-command or the files, and 3 if the output couldn't be written.
+command or the files, 3 if the output couldn't be written, and 141 if its pipe was closed.
 
 ## The two files
 
