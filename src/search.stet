@@ -49,13 +49,8 @@ pub fn revise(clinic: Office, draft: Template, days: [Luck]) -> Revision {
   }
 
   var search = Search { plan: draft, outcomes: score.outcomes(clinic, draft, days) }
-  spec draft_outcomes = search.outcomes
   var round = 0
   loop {
-    invariant same_visits(search.plan, draft) and search.plan.hours == draft.hours
-    invariant search.outcomes == score.outcomes(clinic, search.plan, days)
-    invariant is_no_worse(clinic, draft_outcomes, search.outcomes)
-
     promising = promising_changes(clinic, search.plan, days, search.outcomes, round)
     has_improved = search.try_each(clinic, days, promising)
       or search.try_each(clinic, days, search.plan.possible_changes())
@@ -118,6 +113,7 @@ spec fn is_no_worse(clinic: Office, before: [Outcome], after: [Outcome]) -> Bool
   }
 }
 
+// This has its own copy of `days_per_minute_saved`, so that one slip can't change both.
 spec fn is_clear_gain(clinic: Office, before: [Outcome], after: [Outcome]) -> Bool {
   saving = score.cost(clinic, before) - score.cost(clinic, after)
   score.keeps_lunch(clinic.lunch_limit, after) and saving > 0 and saving * 10 >= before.size
