@@ -1,21 +1,10 @@
 # Notes
 
 ## Open questions about the spec
-- **What is the lunch limit?** The spec doesn't say. Here the manager gives some minutes and a share
-  of days: "on at least 90% of days, the last morning patient leaves at most 10 minutes into lunch".
-  It is judged on the rehearsed days. A share of 100% makes it hold on every one of them.
-- **Should the limit hold on other days too?** A revision is fitted to the rehearsed days, so it can
-  be said to keep the limit, with exit code 0, and fall short on the days that the search didn't see.
-  The example at 100% gets 99.7% on those. The alternative is to ask for both, or for a margin.
-- **What if the draft already breaks it?** The search then first works toward the limit, even if
-  that adds both waiting and overtime. There's no cap on that price, so an overfull morning can be
-  piled into the afternoon. If no single change gets any closer, every change is rejected, the draft
-  is printed as it was, and the command exits with 1. Booking everyone after lunch would always keep
-  the limit, and isn't forced. The alternatives are to force it, or to give up above some price.
-- **How does waiting compare with finishing late?** The manager chooses, with `overtime-weight`.
-- **Is the sterilizer itself scarce?** It's taken not to be. Each set is back a fixed time after its
-  use, however many others are being sterilized. Each day starts with every set sterile, even if
-  the sterilizing time is longer than the night.
+- **Can a patient be called `fixed` or `window`?** Here they can't. `09:30 checkup for fixed` is
+  refused as a missing name, since reading it as a name would move a booking that was meant to stay.
+- **Does every slot count for a booking with no ranges?** Here it does, once the draft has any name or
+  `--max-moves` is given. So adding either can change the revision, even if it rules nothing out.
 
 ## Rules that must always hold
 1. No person, chair or instrument set serves two visits at once.
@@ -25,8 +14,26 @@
 5. A change that breaks the lunch limit is rejected: I get a template that keeps it, or my own draft.
 6. If my draft keeps the lunch limit, the revision is never worse than it on the same days.
 7. Every patient who comes gets every step of their visit, and each minute they wait has one cause.
+8. Each named patient appears once in the revision, with their own type of visit, at a time that their
+   line allows.
+9. No more bookings are moved than `--max-moves` allows, and the report's count is the true one.
 
 ## Other rules
+- The lunch limit is some minutes and a share of days: "on at least 90% of days, the last morning
+  patient leaves at most 10 minutes into lunch". It's judged on the rehearsed days alone.
+- A draft that breaks the limit is mended first, at any price in waiting and overtime. Nobody is forced
+  past lunch: if no allowed change gets any closer, the draft comes back as it was, with exit code 1.
+- The manager weighs waiting against finishing late, with `overtime-weight`.
+- The sterilizer is never full, and each day starts with every set sterile.
+- A named booking is moved if it's away from its own draft time. Unnamed ones of a type are matched
+  among themselves: as many as possible are unmoved, and the rest are paired in order. A swap is two moves.
+- No two visits of one type could trade their revised times, within their ranges, and leave fewer moved.
+- If the revision keeps the lunch limit, no shift to a slot in a booking's ranges is left that fits
+  `--max-moves`, keeps the limit and saves a tenth of a minute a day.
+- Under `--max-moves`, the change that saves most for each booking that it moves goes first, and a move
+  is taken back if it's found to do more good elsewhere.
+- At one time and type, unnamed bookings go first, then names in code point order. Names change no
+  figure in `replay` or `timeline`. Ito and ito are two names. A range's ends run from 00:00 to 24:00.
 - Patients never come early, and are seen however late they come, even in lunch or after closing.
 - A patient is seated when a chair and all of the visit's sets are ready together, staff or no staff.
 - A visit has one set of each kind that it names, until the end of the last step that names it.
@@ -40,8 +47,9 @@
 - A minute of waiting is put down to the first thing that's lacking: a chair before a set, and the
   dentist before a hygienist. That's the immediate cause, so a slow dentist can show up as full chairs.
 - A morning patient is one who's booked before lunch. Times after midnight print as 24:30 and so on.
-- A visit may be moved anywhere in the day, even across lunch. One shift goes 1, 2, 4, 8 or more
-  slots, or to the first slot after lunch if those all miss the afternoon.
+- A visit may be moved anywhere that its line allows, even across lunch. With no names and no
+  `--max-moves`, one shift goes 1, 2, 4, 8 or more slots, or to the first slot after lunch if those all
+  miss the afternoon.
 - Within the lunch limit, a change is kept if it saves a tenth of a minute a day. If it costs nothing,
   it may instead save that much of patients' time in lunch or after closing.
 - A change that's rejected for breaking the lunch limit is counted once, however often it's tried.
