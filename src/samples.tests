@@ -75,3 +75,30 @@ fn invented_visit(edit rng: Rng) -> Text {
 
   text
 }
+
+// The same office and draft, but most bookings have a name, and many of those can't go just
+// anywhere.
+pub fn invented_with_names(seed: Int) -> (Office, Template) {
+  (clinic, draft) = invented(seed)
+  var rng = random.stream(seed, 1), text = ""
+  for at, line in draft.file_text(clinic).lines() {
+    start = draft.bookings[at].start
+    name = "p{rng.below(10)}-{at}"
+    text.add(match rng.below(5) {
+      0 => "{line}\n"
+      1 => "{line} for {name}\n"
+      2 => "{line} for {name} fixed\n"
+      else => {
+        elsewhere = rng.between(500, 800)
+        ranges = "{range_around(edit rng, elsewhere)} {range_around(edit rng, start)}"
+        "{line} for {name} window {ranges}\n"
+      }
+    })
+  }
+
+  (clinic, bookings(clinic, text))
+}
+
+fn range_around(edit rng: Rng, time: Int) -> Text {
+  "{clock.format(time - rng.below(4) * 15)}-{clock.format(time + rng.below(4) * 15)}"
+}

@@ -1,35 +1,58 @@
-// A day's bookings. The file has a line such as "09:30 checkup" for each.
+// A day's bookings. The file has a line such as "09:30 checkup" or "09:30 checkup for Sato" for
+// each.
 import ./clock { TimeOfDay }
 import ./lines { Mistake }
 import ./office { Hours, Office }
+import ./patients { Patient }
 
 // `visit_type` is a position in the office's `visit_types`.
-pub data Booking { start: TimeOfDay, visit_type: Size }
+pub data Booking { start: TimeOfDay, visit_type: Size, patient: Patient? = none }
 
-// The bookings are in order of time, and then of type. That's also the order in which patients are
-// served, so the order of a file's lines makes no difference.
+// It's empty for an unnamed booking.
+pub fn Booking.name(self) -> Str {
+  if @patient is some(patient) { patient.name } else { "" }
+}
+
+pub fn Booking.allows(self, time: Int) -> Bool {
+  if @patient is some(patient) { patient.can_come_at(time) } else { true }
+}
+
+// Whether the two differ in nothing but their times.
+pub fn Booking.is_same_visit(self, other: Booking) -> Bool {
+  @visit_type == other.visit_type and @patient == other.patient
+}
+
+// The bookings are in order of time, then of type, and then of name. That's also the order in which
+// patients are served, so the order of a file's lines makes no difference.
 pub type Template { pub readonly hours: Hours, pub readonly bookings: List<Booking> }
   // Every booking is on the grid.
   claim every booking in @bookings { @hours.is_slot(booking.start) }
+  // Every patient can come at their time.
+  claim every booking in @bookings { booking.allows(booking.start) }
 
 fn put_in_order(edit bookings: List<Booking>) {
-  bookings.sort_by(booking => (booking.start, booking.visit_type))
+  bookings.sort_by(booking => (booking.start, booking.visit_type, booking.name()))
 }
 
 pub fn parse(clinic: Office, text: Str) -> Template {
   claim if succeeds { result.hours == clinic.hours }
 
-  var bookings = List<Booking>()
+  var bookings = List<Booking>(), names = Set<Text>()
   var all_lines = lines.split(text)
   for edit line in all_lines {
     start = line.time()
     name = line.word("a type of visit")
-    line.finish()
+    patient: Patient? = if line.has_more() { patients.parse(edit line, start) } else { none }
 
     visit_type = clinic.visit_types.find_where(visit => visit.name == name)
       else fail line.mistake("the office has no visit called \"{name}\"")
     if not clinic.hours.is_slot(start) { fail line.mistake(why_not_a_slot(clinic.hours, start)) }
-    bookings.push(Booking { start, visit_type })
+    if patient is some(named) {
+      if names.has(named.name) { fail line.mistake("\"{named.name}\" is booked twice") }
+      names.add(named.name)
+    }
+
+    bookings.push(Booking { start, visit_type, patient })
   }
 
   if bookings.is_empty() {
@@ -56,7 +79,9 @@ fn why_not_a_slot(hours: Hours, time: TimeOfDay) -> Text {
 pub fn Template.file_text(self, clinic: Office) -> Text {
   var text = ""
   for booking in @bookings {
-    text.add("{clock.format(booking.start)} {clinic.visit_types[booking.visit_type].name}\n")
+    text.add("{clock.format(booking.start)} {clinic.visit_types[booking.visit_type].name}")
+    if booking.patient is some(patient) { text.add(" {patient.file_text()}") }
+    text.add("\n")
   }
 
   text
@@ -75,7 +100,8 @@ pub spec fn same_visits(a: Template, b: Template) -> Bool {
 pub type Change = shift(Booking, to: TimeOfDay) | swap(Booking, Booking) | slide(Slide)
 
 // Shifts every booking from `first` to `last` together. That can make room in the middle of a
-// session, where moving any one of them would only crowd its neighbor.
+// session, where moving any one of them would only crowd its neighbor. A patient who can't come at
+// the new time stays put.
 pub data Slide { first: TimeOfDay, last: TimeOfDay, is_later: Bool }
 
 // How far the change moves a booking.
@@ -88,17 +114,18 @@ pub fn Change.distance(self, hours: Hours) -> Int {
 }
 
 // Returns the template after a change, or none if the change is to a booking that isn't there, or
-// would leave the grid.
+// would leave the grid, or needs a patient to come when they can't.
 pub fn Template.changed(self, change: Change) -> Template? {
   claim if result is some(after) { same_visits(after, self) and after.hours == @hours }
 
   var bookings = @bookings
   match change {
     :shift(booking, to) => {
-      if not @hours.is_slot(to) { return none }
+      if not @hours.is_slot(to) or not booking.allows(to) { return none }
       bookings[try @bookings.find(booking)].start = to
     }
     :swap(first, second) => {
+      if not can_swap(first, second) { return none }
       bookings[try @bookings.find(first)].start = second.start
       bookings[try @bookings.find(second)].start = first.start
     }
@@ -107,7 +134,7 @@ pub fn Template.changed(self, change: Change) -> Template? {
       for edit booking in bookings {
         if slide.first <= booking.start <= slide.last {
           if not @hours.is_slot(booking.start + minutes) { return none }
-          booking.start += minutes
+          if booking.allows(booking.start + minutes) { booking.start += minutes }
         }
       }
     }
@@ -117,9 +144,12 @@ pub fn Template.changed(self, change: Change) -> Template? {
   Template { hours: @hours, bookings }
 }
 
-// Returns the changes that are worth trying: slides, every swap that makes a difference, and each
-// booking's shifts by 1, 2, 4, 8 or more slots either way. A shift may cross lunch. A morning
-// booking whose shifts all miss the afternoon is offered the first slot after lunch.
+fn can_swap(first: Booking, second: Booking) -> Bool {
+  first.allows(second.start) and second.allows(first.start)
+}
+
+// Returns the changes that are worth trying, and that the patients can come for: shifts, slides and
+// every swap that makes a difference.
 pub fn Template.possible_changes(self) -> List<Change> {
   slots = @hours.slots()
   var distinct = @bookings
@@ -127,28 +157,36 @@ pub fn Template.possible_changes(self) -> List<Change> {
 
   var changes = List<Change>()
   for at, booking in distinct {
-    slot = slots.find(booking.start) else panic("every booking is on the grid")
-    var distance = 1, latest = booking.start
-    while distance < slots.size {
-      if slots.get(slot - distance) is some(earlier) { changes.push(:shift(booking, earlier)) }
-      if slots.get(slot + distance) is some(later) {
-        changes.push(:shift(booking, later))
-        latest = later
-      }
-
-      distance *= 2
+    for to in doubling_steps(@hours, slots, booking.start) {
+      if booking.allows(to) { changes.push(:shift(booking, to)) }
     }
 
-    if latest < @hours.lunch_ends { changes.push(:shift(booking, @hours.lunch_ends)) }
-
     for other in distinct[at + 1..] {
-      if other.start != booking.start and other.visit_type != booking.visit_type {
-        changes.push(:swap(booking, other))
-      }
+      differs = other.start != booking.start and other.visit_type != booking.visit_type
+      if differs and can_swap(booking, other) { changes.push(:swap(booking, other)) }
     }
   }
 
   changes + @possible_slides().map(slide => Change.slide(slide))
+}
+
+// Returns the slots that are 1, 2, 4, 8 or more from `start`, either way and even across lunch. If
+// they all miss the afternoon, it adds the first slot after lunch.
+fn doubling_steps(hours: Hours, slots: [TimeOfDay], start: TimeOfDay) -> List<TimeOfDay> {
+  slot = slots.find(start) else panic("every booking is on the grid")
+  var times = List<TimeOfDay>(), distance = 1, latest = start
+  while distance < slots.size {
+    if slots.get(slot - distance) is some(earlier) { times.push(earlier) }
+    if slots.get(slot + distance) is some(later) {
+      times.push(later)
+      latest = later
+    }
+
+    distance *= 2
+  }
+
+  if latest < hours.lunch_ends { times.push(hours.lunch_ends) }
+  times
 }
 
 // Returns each way to move two or more booked times in a row by one slot, within their session.
@@ -168,9 +206,9 @@ fn Template.possible_slides(self) -> List<Slide> {
   slides
 }
 
-// Returns, for each booking, the time that it had in a draft with the same visits. Visits of one
-// type are interchangeable, so as many as possible count as unmoved, and the rest are paired in
-// order.
+// Returns, for each booking, the time that it had in a draft with the same visits. Unnamed visits
+// of one type are interchangeable, so as many as possible count as unmoved, and the rest are paired
+// in order.
 pub fn Template.times_in(self, draft: Template) -> List<TimeOfDay> {
   var unclaimed = draft.bookings
   var is_unmoved = List<Bool>()
@@ -183,7 +221,7 @@ pub fn Template.times_in(self, draft: Template) -> List<TimeOfDay> {
   List.filled_by(@bookings.size, visit => {
     booking = @bookings[visit]
     if is_unmoved[visit] { return booking.start }
-    at = unclaimed.find_where(other => other.visit_type == booking.visit_type)
+    at = unclaimed.find_where(other => other.is_same_visit(booking))
       else panic("the draft has the same visits")
     unclaimed.remove(at).start
   })

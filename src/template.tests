@@ -128,3 +128,94 @@ test "each run of bookings within a session is offered as a slide, each way that
     "12:10-12:50 earlier",
   ]
 }
+
+test "names, fixed and ranges are written tidily, and read back" {
+  clinic = two_types()
+  draft = parse(clinic, """
+    10:00  exam  for  Kato  window  12:05-24:00  9:00-10:00  9:30-9:30  # by phone
+    ９：３０　exam　for　伊藤　fixed
+    9:00 exam for Sato
+    """)
+  expect draft.file_text(clinic) == """
+    09:00 exam for Sato
+    09:30 exam for 伊藤 fixed
+    10:00 exam for Kato window 12:05-24:00 09:00-10:00 09:30-09:30
+
+    """
+  expect parse(clinic, draft.file_text(clinic)) == draft
+}
+
+test "at one time and type, unnamed bookings go first, and then names in code point order" {
+  draft = samples.bookings(
+    two_types(),
+    "09:00 根管治療 for Abe, 09:00 exam for 𠮷田, 09:00 exam for 﨑, 09:00 exam for ito,"
+      + "09:00 exam for Sato, 09:00 exam for Ito, 09:00 exam",
+  )
+  expect draft.bookings.map(booking => "{booking.name()}")
+    == ["", "Ito", "Sato", "ito", "﨑", "𠮷田", "Abe"]
+}
+
+test "the order of a draft's lines makes no difference" (seed: u32) {
+  (clinic, draft) = samples.invented_with_names(seed)
+  expect parse(clinic, draft.file_text(clinic).lines().reversed().join("\n")) == draft
+}
+
+test "a mistake in a name or a range is refused, with the reason" {
+  (rest, message) = each(
+    ("for Sato", `"Sato" is booked twice`),
+    ("for Ｓａｔｏ fixed", `"Sato" is booked twice`),
+    ("for", "expected a name, but the line ends"),
+    ("for fixed", `expected a name, but found "fixed"`),
+    ("for window 09:00-11:00", `expected a name, but found "window"`),
+    ("fixed", `expected "for" and a name, but found "fixed"`),
+    ("window 09:00-11:00", `expected "for" and a name, but found "window"`),
+    ("for Ito Ken", `expected "fixed" or "window", but found "Ken"`),
+    ("for Ito window", "expected a range such as 09:30-11:00, but the line ends"),
+    ("for Ito window 10:00", `expected a range such as 09:30-11:00, but found "10:00"`),
+    ("for Ito window 10:00-", `expected a range such as 09:30-11:00, but found "10:00-"`),
+    ("for Ito window 9:00-11:00 fixed", `expected a range such as 09:30-11:00, but found "fixed"`),
+    ("for Ito fixed window 09:00-11:00", `expected the end of the line, but found "window"`),
+    ("for Ito window 09:00-11:00 12:01-12:00", "12:01-12:00 ends before it starts"),
+    ("for Ito window 09:00-09:59 10:01-11:00", "10:00 is outside Ito's window"),
+  )
+  _ = parse(two_types(), "12:00 根管治療 for Sato\n10:00 exam {rest}") catch e {
+    expect e == Mistake { line: 2, message }
+    return
+  }
+
+  panic("it was accepted")
+}
+
+test "a booking can be shifted to just the slots that its line allows" {
+  (rest, allowed) = each(
+    ("fixed", "09:30"),
+    ("window 09:30-09:50", "09:30 09:40 09:50"),
+    ("window 10:45-12:05 09:30-09:30 00:00-09:09", "09:00 09:30 10:50 12:00"),
+  )
+  draft = samples.bookings(two_types(), "09:30 exam for Ito {rest}")
+  times = draft.hours.slots().filter(to => draft.changed(:shift(draft.bookings[0], to)) is not none)
+  expect times.map(clock.format).join(" ") == allowed
+}
+
+test "a swap has to suit both patients, and a slide leaves behind those whom it doesn't suit" {
+  clinic = two_types()
+  draft = samples.bookings(clinic, "09:00 exam for Abe fixed, 09:00 exam, 09:30 根管治療 for Ito")
+  [_, abe, ito] = draft.bookings else panic("there are three")
+  expect draft.changed(:swap(abe, ito)) is none and draft.changed(:swap(ito, abe)) is none
+  expect draft.changed(:slide(Slide { first: 540, last: 570, is_later: true }))
+    == samples.bookings(clinic, "09:00 exam for Abe fixed, 09:10 exam, 09:40 根管治療 for Ito")
+}
+
+test "every possible change suits the patients, so its template reads back" (seed: u32) {
+  (clinic, draft) = samples.invented_with_names(seed)
+  for change in draft.possible_changes() {
+    expect draft.changed(change) is some(after) and parse(clinic, after.file_text(clinic)) == after
+  }
+}
+
+test "a named booking was at its own time, and unnamed ones are matched among themselves" {
+  clinic = two_types()
+  draft = samples.bookings(clinic, "09:00 exam for Abe, 09:30 exam for Ito, 10:00 exam, 10:30 exam")
+  moved = samples.bookings(clinic, "09:00 exam, 09:30 exam for Abe, 10:00 exam, 10:30 exam for Ito")
+  expect moved.times_in(draft).map(clock.format) == ["10:30", "09:00", "10:00", "09:30"]
+}
