@@ -102,3 +102,10 @@ test "a morning that runs through lunch holds up the afternoon" {
   day = only_day("chairs 1\nhygienists 0\nvisit a\nstep look 80 dentist", "10:50 a, 12:00 a")
   expect day.steps_of(1) == ["12:10-13:30"]
 }
+
+test "names change nothing that happens in a day" (seed: u32) {
+  (clinic, plain) = samples.invented(seed)
+  (_, named) = samples.invented_with_names(seed)
+  expect replay(clinic, named, luck.draw(clinic, named, seed, 1))
+    == replay(clinic, plain, luck.draw(clinic, plain, seed, 1))
+}

@@ -415,3 +415,137 @@ test "a reader that goes away ends the tool with 141" with scenarios {
     expect process.wait_for_exit(1m) == 141
   })
 }
+
+const half_hour_office = """
+  hours 09:00-15:00
+  lunch 12:00-13:00
+  lunch-limit 0 100%
+  grid 30
+  chairs 2
+  hygienists 1
+  overtime-weight 1
+  visit exam
+    step look 30 dentist
+  visit crown
+    step fit 60 dentist
+  """
+
+fn with_draft(draft: Str, scene: fn()) {
+  with_files(() => {
+    write_file("office", half_hour_office)
+    write_file("draft", draft)
+    scene()
+  })
+}
+
+test "revise names each patient, and gives their own draft time" with scenarios {
+  draft = """
+    09:00 exam for Sato fixed
+    09:00 exam for Ito window 08:45-09:40
+    13:00 crown
+    """
+  with_draft(draft, () => {
+    expect run_command("revise office draft --days 10") == CommandResult {
+      stdout: """
+        Rehearsed 10 days of 3 visits. Lengths are averages, in minutes.
+        Kept 1 change, and rejected 0 for breaking the lunch limit.
+
+        Time   Visit  Patient  Was    Wait  Mostly for
+        09:00  exam   Sato             0.0
+        09:30  exam   Ito      09:00   0.0
+        13:00  crown                   0.0
+
+        Expected                          Draft  Revised
+          Wait per patient                 10.0      0.0
+          Patients who wait over 15 min   33.3%     0.0%
+          Overtime                          0.0      0.0
+          Days with overtime               0.0%     0.0%
+          Lunch overrun                     0.0      0.0
+          Days at most 0 min into lunch  100.0%   100.0%
+
+        Waiting per day, by cause  Draft  Revised
+          For the dentist           30.0      0.0
+
+        If nobody came late               Draft  Revised
+          Wait per patient                 10.0      0.0
+          Overtime                          0.0      0.0
+          Days at most 0 min into lunch  100.0%   100.0%
+
+        If each step took its usual time   Draft  Revised
+          Wait per patient                  10.0      0.0
+          Overtime                           0.0      0.0
+          Days at most 0 min into lunch   100.0%   100.0%
+
+        On days that the search didn't see   Draft  Revised
+          Wait per patient                    10.0      0.0
+          Overtime                             0.0      0.0
+          Days at most 0 min into lunch     100.0%   100.0%
+
+        The draft keeps the lunch limit (at most 0 min into lunch on 100% of days).
+        The revised template keeps the lunch limit (at most 0 min into lunch on 100% of days).
+
+        """,
+    }
+  })
+}
+
+test "a patient stays put if their only other slot would break the lunch limit" with scenarios {
+  draft = """
+    09:00 crown for Ito window 09:00-09:00 11:30-12:30
+    09:00 crown for Sato fixed
+    """
+  with_draft(draft, () => {
+    expect run_command("revise office draft --days 10 --template-only") == CommandResult {
+      stdout: """
+        09:00 crown for Ito window 09:00-09:00 11:30-12:30
+        09:00 crown for Sato fixed
+
+        """,
+    }
+  })
+}
+
+test "timeline names each patient, in the order that they're served" with scenarios {
+  draft = """
+    09:00 crown for Abe
+    09:00 exam for ito window 09:00-10:00
+    09:00 exam for Sato fixed
+    09:00 exam
+    """
+  with_draft(draft, () => {
+    expect run_command("timeline office draft") == CommandResult {
+      stdout: """
+        09:00 exam: on time, chair 1
+          09:00-09:30  look (dentist)
+        09:00 exam for Sato: on time, chair 2
+          09:00-09:30  waits for the dentist
+          09:30-10:00  look (dentist)
+        09:00 exam for ito: on time, chair 1
+          09:00-09:30  waits for a chair
+          09:30-10:00  waits for the dentist
+          10:00-10:30  look (dentist)
+        09:00 crown for Abe: on time, chair 2
+          09:00-10:00  waits for a chair
+          10:00-10:30  waits for the dentist
+          10:30-11:30  fit (dentist)
+
+        """,
+    }
+  })
+}
+
+test "replay has a column of patients if any booking is named" with scenarios {
+  with_draft("09:00 exam for 伊藤\n09:00 exam\n", () => {
+    expect run_command("replay office draft --days 1").stdout.lines()[2..5] == [
+      "Time   Visit  Patient  Wait  Mostly for",
+      "09:00  exam             0.0",
+      "09:00  exam   伊藤     30.0  the dentist",
+    ]
+  })
+}
+
+test "a booking outside its own window is refused, with its file and line" with scenarios {
+  with_draft("09:00 exam for Sato\n10:00 exam for Ito window 09:00-09:59 10:01-11:00\n", () => {
+    expect run_command("replay office draft") == refusal("draft:2: 10:00 is outside Ito's window")
+  })
+}

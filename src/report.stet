@@ -64,29 +64,43 @@ fn introduction(plan: Template, days: [Luck]) -> Text {
 }
 
 fn bookings_table(clinic: Office, plan: Template, expected: Forecast) -> Text {
-  var rows: List<List<Text>> = [["Time", "Visit", "Wait", "Mostly for"]]
-  for visit, booking in plan.bookings {
-    rows.push(booking_cells(clinic, booking) + waiting_cells(clinic, expected.by_booking[visit]))
-  }
-
-  unicode.format_table(rows, [:left, :left, :right])
+  waits_table(clinic, booking_rows(clinic, plan), expected)
 }
 
 fn revised_table(clinic: Office, draft: Template, plan: Template, expected: Forecast) -> Text {
-  draft_times = plan.times_in(draft)
-  var rows: List<List<Text>> = [["Time", "Visit", "Was", "Wait", "Mostly for"]]
-  for visit, booking in plan.bookings {
-    was = if draft_times[visit] == booking.start { "" } else { clock.format(draft_times[visit]) }
-    rows.push(
-      booking_cells(clinic, booking) + [was] + waiting_cells(clinic, expected.by_booking[visit])
-    )
+  var rows = booking_rows(clinic, plan)
+  rows[0].push("Was")
+  for visit, was in plan.times_in(draft) {
+    rows[visit + 1].push(if was == plan.bookings[visit].start { "" } else { clock.format(was) })
   }
 
-  unicode.format_table(rows, [:left, :left, :left, :right])
+  waits_table(clinic, rows, expected)
 }
 
-fn booking_cells(clinic: Office, booking: Booking) -> List<Text> {
-  [clock.format(booking.start), clinic.visit_types[booking.visit_type].name]
+// Returns the headings, and then a row for each booking.
+fn booking_rows(clinic: Office, plan: Template) -> List<List<Text>> {
+  var rows: List<List<Text>> = [["Time", "Visit"]]
+  for booking in plan.bookings {
+    rows.push([clock.format(booking.start), clinic.visit_types[booking.visit_type].name])
+  }
+
+  if plan.has_names() {
+    rows[0].push("Patient")
+    for visit, booking in plan.bookings { rows[visit + 1].push(booking.name()) }
+  }
+
+  rows
+}
+
+// Lays out the headings and the bookings' rows, with each one's waiting at its end.
+fn waits_table(clinic: Office, take rows: List<List<Text>>, expected: Forecast) -> Text {
+  alignments = List.filled(rows[0].size, Align.left) + [:right]
+  rows[0].append(["Wait", "Mostly for"])
+  for visit, waiting in expected.by_booking {
+    rows[visit + 1].append(waiting_cells(clinic, waiting))
+  }
+
+  unicode.format_table(rows, alignments)
 }
 
 fn waiting_cells(clinic: Office, waiting: Waiting) -> List<Text> {

@@ -30,6 +30,8 @@ pub type Template { pub readonly hours: Hours, pub readonly bookings: List<Booki
   // Every patient can come at their time.
   claim every booking in @bookings { booking.allows(booking.start) }
 
+pub fn Template.has_names(self) -> Bool { @bookings.any(booking => booking.patient is not none) }
+
 fn put_in_order(edit bookings: List<Booking>) {
   bookings.sort_by(booking => (booking.start, booking.visit_type, booking.name()))
 }

@@ -9,7 +9,9 @@ pub fn text(clinic: Office, plan: Template, record: Day) -> Text {
   var output = ""
   for visit, booking in plan.bookings {
     visit_type = clinic.visit_types[booking.visit_type]
-    output.add("{clock.format(booking.start)} {visit_type.name}: ")
+    output.add("{clock.format(booking.start)} {visit_type.name}")
+    if booking.patient is some(patient) { output.add(" for {patient.name}") }
+    output.add(": ")
     stay = record.stays.first_where(each => each.visit == visit) else {
       output.add("missed\n")
       continue
