@@ -489,6 +489,22 @@ test "revise names each patient, and gives their own draft time" with scenarios 
   })
 }
 
+test "a saved template keeps each name, fixed and range" with scenarios {
+  draft = """
+    9:00 crown for 佐藤 fixed
+    9:00  exam for 伊藤 window 10:20-10:40  9:00-9:00 # by phone
+    """
+  with_draft(draft, () => {
+    expect run_command("revise office draft --days 10 --template-only") == CommandResult {
+      stdout: """
+        09:00 crown for 佐藤 fixed
+        10:30 exam for 伊藤 window 10:20-10:40 09:00-09:00
+
+        """,
+    }
+  })
+}
+
 test "a patient stays put if their only other slot would break the lunch limit" with scenarios {
   draft = """
     09:00 crown for Ito window 09:00-09:00 11:30-12:30

@@ -7,7 +7,7 @@ import parallel
 import ./luck { Luck }
 import ./office { Office }
 import ./score { Outcome }
-import ./template { Change, Template, same_visits }
+import ./template { Change, Reach, Template, same_visits }
 
 const sample_size = 64
 
@@ -37,7 +37,7 @@ pub fn revise(clinic: Office, draft: Template, days: [Luck]) -> Revision {
 
   // No shift, swap or slide is left that keeps the limit and saves a tenth of a minute a day.
   claim if result.keeps_lunch {
-    every change in result.plan.possible_changes() {
+    every change in result.plan.possible_changes(reach_for(draft)) {
       if result.plan.changed(change) is some(candidate) {
         not is_clear_gain(
           clinic,
@@ -51,9 +51,10 @@ pub fn revise(clinic: Office, draft: Template, days: [Luck]) -> Revision {
   var search = Search { plan: draft, outcomes: score.outcomes(clinic, draft, days) }
   var round = 0
   loop {
-    promising = promising_changes(clinic, search.plan, days, search.outcomes, round)
-    has_improved = search.try_each(clinic, days, promising)
-      or search.try_each(clinic, days, search.plan.possible_changes())
+    changes = search.plan.possible_changes(reach_for(draft))
+    promising = promising_changes(clinic, search.plan, changes, days, search.outcomes, round)
+    has_improved =
+      search.try_each(clinic, days, promising) or search.try_each(clinic, days, changes)
     if not has_improved { break }
     round += 1
   }
@@ -63,6 +64,11 @@ pub fn revise(clinic: Office, draft: Template, days: [Luck]) -> Revision {
   }
 
   Revision { plan: search.plan, kept: search.kept, rejected_for_lunch: search.rejected.size }
+}
+
+// Doubling steps are quicker, but could jump over the only times that a patient can come.
+fn reach_for(draft: Template) -> Reach {
+  if draft.has_names() { :every_slot } else { :doubling_steps }
 }
 
 // The best template so far, and how it does on each of the days.
@@ -156,6 +162,7 @@ fn stayed_late(days: [Outcome]) -> Int {
 fn promising_changes(
   clinic: Office,
   plan: Template,
+  changes: [Change],
   days: [Luck],
   outcomes: [Outcome],
   round: Int,
@@ -165,7 +172,7 @@ fn promising_changes(
   sample = chosen.map(at => copy days[at])
   to_beat = rank(clinic, chosen.map(at => outcomes[at]), is_mending_lunch)
 
-  var ranked = parallel.map(plan.possible_changes(), change => {
+  var ranked = parallel.map(changes, change => {
     candidate = plan.changed(change) else panic("a possible change can be made")
     (rank(clinic, score.outcomes(clinic, candidate, sample), is_mending_lunch), change)
   })

@@ -150,16 +150,24 @@ fn can_swap(first: Booking, second: Booking) -> Bool {
   first.allows(second.start) and second.allows(first.start)
 }
 
+// Which slots a booking may be shifted to in one change.
+pub type Reach = doubling_steps | every_slot
+
 // Returns the changes that are worth trying, and that the patients can come for: shifts, slides and
 // every swap that makes a difference.
-pub fn Template.possible_changes(self) -> List<Change> {
+pub fn Template.possible_changes(self, reach: Reach) -> List<Change> {
   slots = @hours.slots()
   var distinct = @bookings
   distinct.dedup()
 
   var changes = List<Change>()
   for at, booking in distinct {
-    for to in doubling_steps(@hours, slots, booking.start) {
+    times = match reach {
+      :doubling_steps => doubling_steps(@hours, slots, booking.start)
+      :every_slot => slots.filter(slot => slot != booking.start)
+    }
+
+    for to in times {
       if booking.allows(to) { changes.push(:shift(booking, to)) }
     }
 

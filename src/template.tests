@@ -77,7 +77,7 @@ test "a slide moves a run of bookings by one slot, but never into lunch" {
 
 test "shifts go in doubling steps, and skip lunch" {
   draft = samples.bookings(two_types(), "10:50 exam, 10:50 exam")
-  times = draft.possible_changes().map(change => {
+  times = draft.possible_changes(:doubling_steps).map(change => {
     if change is :shift(_, to) { clock.format(to) } else { "not a shift" }
   })
 
@@ -86,7 +86,7 @@ test "shifts go in doubling steps, and skip lunch" {
 
 test "every possible change can be made, and makes a difference" (seed: u32) {
   (_, draft) = samples.invented(seed)
-  for change in draft.possible_changes() {
+  for change in draft.possible_changes(:doubling_steps) {
     expect draft.changed(change) is some(after) and after != draft
   }
 }
@@ -100,7 +100,7 @@ test "a booking that's in both templates counts as unmoved" {
 
 test "every two bookings that differ in both time and type are offered as a swap" (seed: u32) {
   (_, draft) = samples.invented(seed)
-  changes = draft.possible_changes()
+  changes = draft.possible_changes(:doubling_steps)
   for at, first in draft.bookings {
     for second in draft.bookings[at + 1..] {
       differ = first.start != second.start and first.visit_type != second.visit_type
@@ -114,7 +114,7 @@ test "each run of bookings within a session is offered as a slide, each way that
     two_types(),
     "09:00 exam, 09:30 exam, 09:30 根管治療, 10:00 exam, 12:10 exam, 12:50 exam",
   )
-  slides = draft.possible_changes().filter_map(change => {
+  slides = draft.possible_changes(:doubling_steps).filter_map(change => {
     :slide(slide) = change else return none
     direction = if slide.is_later { "later" } else { "earlier" }
     "{clock.format(slide.first)}-{clock.format(slide.last)} {direction}"
@@ -208,7 +208,7 @@ test "a swap has to suit both patients, and a slide leaves behind those whom it 
 
 test "every possible change suits the patients, so its template reads back" (seed: u32) {
   (clinic, draft) = samples.invented_with_names(seed)
-  for change in draft.possible_changes() {
+  for change in draft.possible_changes(:every_slot) {
     expect draft.changed(change) is some(after) and parse(clinic, after.file_text(clinic)) == after
   }
 }
@@ -218,4 +218,11 @@ test "a named booking was at its own time, and unnamed ones are matched among th
   draft = samples.bookings(clinic, "09:00 exam for Abe, 09:30 exam for Ito, 10:00 exam, 10:30 exam")
   moved = samples.bookings(clinic, "09:00 exam, 09:30 exam for Abe, 10:00 exam, 10:30 exam for Ito")
   expect moved.times_in(draft).map(clock.format) == ["10:30", "09:00", "10:00", "09:30"]
+}
+
+test "a shift can reach every other slot in a booking's ranges, each just once" {
+  draft =
+    samples.bookings(two_types(), "09:00 exam for Ito window 09:00-09:30 09:15-09:35 10:41-12:00")
+  expect draft.possible_changes(:every_slot)
+    == [550, 560, 570, 650, 720].map(to => Change.shift(draft.bookings[0], to))
 }
