@@ -116,6 +116,7 @@ test "revise prints the new template beside the draft" with scenarios {
       stdout: """
         Rehearsed 3 days of 3 visits. Lengths are averages, in minutes.
         Kept 2 changes, and rejected 0 for breaking the lunch limit.
+        Bookings moved: 2 of 3.
 
         Time   Visit     Was    Wait  Mostly for
         09:00  cleaning          1.0  the dentist to walk over
@@ -378,7 +379,7 @@ test "a lunch limit that isn't reached leaves the draft as it was, and exits wit
     reported = run_command("revise office draft --days 3")
     expect reported.exit_code == 1
     expect reported.stdout.contains(
-      "\nKept 0 changes, and rejected 1 for breaking the lunch limit.\n"
+      "\nKept 0 changes, and rejected 1 for breaking the lunch limit.\nBookings moved: 0 of 3.\n"
     )
     expect reported.stdout.contains("\nThe revised template breaks the lunch limit")
   })
@@ -449,6 +450,7 @@ test "revise names each patient, and gives their own draft time" with scenarios 
       stdout: """
         Rehearsed 10 days of 3 visits. Lengths are averages, in minutes.
         Kept 1 change, and rejected 0 for breaking the lunch limit.
+        Bookings moved: 1 of 3.
 
         Time   Visit  Patient  Was    Wait  Mostly for
         09:00  exam   Sato             0.0
@@ -563,5 +565,25 @@ test "replay has a column of patients if any booking is named" with scenarios {
 test "a booking outside its own window is refused, with its file and line" with scenarios {
   with_draft("09:00 exam for Sato\n10:00 exam for Ito window 09:00-09:59 10:01-11:00\n", () => {
     expect run_command("replay office draft") == refusal("draft:2: 10:00 is outside Ito's window")
+  })
+}
+
+test "one patient is moved a long way, and not three a short way" with scenarios {
+  draft = """
+    09:00 exam for Abe fixed
+    09:00 exam for Ito window 09:00-10:30
+    09:30 exam for Kato window 09:00-10:30
+    10:00 exam for Mori window 09:00-10:30
+    """
+  with_draft(draft, () => {
+    expect run_command("revise office draft --days 10 --template-only") == CommandResult {
+      stdout: """
+        09:00 exam for Abe fixed
+        09:30 exam for Kato window 09:00-10:30
+        10:00 exam for Mori window 09:00-10:30
+        10:30 exam for Ito window 09:00-10:30
+
+        """,
+    }
   })
 }

@@ -4,6 +4,7 @@ import ./clock
 import ./day { Cause }
 import ./forecast { Forecast, Waiting }
 import ./luck { Luck }
+import ./moves
 import ./office { LunchLimit, Office }
 import ./score { Outcome }
 import ./search { Revision }
@@ -41,7 +42,7 @@ pub fn revision(
 ) -> Text {
   columns = [Column("Draft", clinic, draft, days), Column("Revised", clinic, revised.plan, days)]
   sections = [
-    introduction(draft, days) + search_summary(revised),
+    introduction(draft, days) + search_summary(draft, revised),
     revised_table(clinic, draft, revised.plan, columns[1].forecast),
     summary_table(clinic, columns),
     causes_table(clinic, columns),
@@ -53,9 +54,10 @@ pub fn revision(
   sections.join("\n")
 }
 
-fn search_summary(revised: Revision) -> Text {
+fn search_summary(draft: Template, revised: Revision) -> Text {
   kept = revised.kept.with_noun("change", "changes")
   "Kept {kept}, and rejected {revised.rejected_for_lunch} for breaking the lunch limit.\n"
+    + "Bookings moved: {moves.count(draft, revised.plan)} of {draft.bookings.size}.\n"
 }
 
 fn introduction(plan: Template, days: [Luck]) -> Text {

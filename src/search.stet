@@ -5,6 +5,7 @@
 // sample can miss a rare delay, so if none is kept, the round goes on to try every change.
 import parallel
 import ./luck { Luck }
+import ./moves
 import ./office { Office }
 import ./score { Outcome }
 import ./template { Change, Reach, Template, same_visits }
@@ -48,7 +49,7 @@ pub fn revise(clinic: Office, draft: Template, days: [Luck]) -> Revision {
     }
   }
 
-  var search = Search { plan: draft, outcomes: score.outcomes(clinic, draft, days) }
+  var search = Search { draft, plan: draft, outcomes: score.outcomes(clinic, draft, days) }
   var round = 0
   loop {
     changes = search.plan.possible_changes(reach_for(draft))
@@ -73,6 +74,7 @@ fn reach_for(draft: Template) -> Reach {
 
 // The best template so far, and how it does on each of the days.
 type Search {
+  draft: Template,
   plan: Template,
   outcomes: List<Outcome>,
   kept: Int = 0,
@@ -95,7 +97,8 @@ fn Search.try_each(edit self, clinic: Office, days: [Luck], changes: [Change]) -
 
   var has_improved = false
   for change in changes {
-    candidate = @plan.changed(change) else continue  // Its booking has moved since.
+    changed = @plan.changed(change) else continue  // Its booking has moved since.
+    candidate = moves.without_needless_moves(@draft, changed)
     outcomes = score.outcomes(clinic, candidate, days)
     match judge(clinic, @outcomes, outcomes) {
       :better => {

@@ -1,0 +1,47 @@
+// Which bookings a revision moves. Each move is a phone call, so they're counted and kept few.
+import ./template { Booking, Change, Template }
+
+// How many bookings are away from their draft times. `plan` has to have the draft's visits.
+pub fn count(draft: Template, plan: Template) -> Int {
+  var moved = 0
+  for at, booking in draft.bookings {
+    // Only unnamed bookings can be alike, and as many of those as possible count as unmoved.
+    alike_before = draft.bookings[..at].count(other => other == booking)
+    if plan.bookings.count(other => other == booking) <= alike_before { moved += 1 }
+  }
+
+  moved
+}
+
+// Has visits of one type trade times, for as long as that moves fewer bookings. Only the names
+// change places, so the days go just the same.
+pub fn without_needless_moves(draft: Template, take plan: Template) -> Template {
+  while after_a_helpful_trade(draft, plan) is some(traded) { plan = traded }
+  plan
+}
+
+fn after_a_helpful_trade(draft: Template, plan: Template) -> Template? {
+  if not plan.has_names() { return none }
+  for trade in trades_back(draft, plan) {
+    traded = plan.changed(trade) else continue
+    if count(draft, traded) < count(draft, plan) { return traded }
+  }
+
+  none
+}
+
+// Returns each swap between visits of one type that would put the first back at its draft time.
+fn trades_back(draft: Template, plan: Template) -> List<Change> {
+  var trades = List<Change>()
+  for booked in draft.bookings {
+    for first in plan.bookings {
+      if first.start == booked.start or not first.is_same_visit(booked) { continue }
+      for second in plan.bookings {
+        is_in_its_place = second.start == booked.start and second.visit_type == booked.visit_type
+        if is_in_its_place and second.patient != first.patient { trades.push(:swap(first, second)) }
+      }
+    }
+  }
+
+  trades
+}

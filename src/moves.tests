@@ -1,0 +1,82 @@
+import random
+import ./office { Office }
+import ./samples
+
+fn two_types() -> Office {
+  samples.short_day("chairs 1\nhygienists 0\nvisit a\nstep x 5 dentist\nvisit b\nstep x 9 dentist")
+}
+
+test "a named booking is moved if it leaves its own time, and unnamed ones cover for each other" {
+  (draft, plan, moved) = each(
+    ("09:00 a, 09:10 a", "09:10 a, 09:20 a", 1),
+    ("09:00 a, 09:00 a, 09:00 a", "09:00 a, 09:10 a, 09:10 a", 2),
+    ("09:00 a, 09:10 a", "09:10 a, 09:10 a", 1),
+    ("09:00 a, 09:10 b", "09:00 b, 09:10 a", 2),
+    ("09:00 a for Abe, 09:10 a for Ito", "09:10 a for Abe, 09:20 a for Ito", 2),
+    ("09:00 a for Abe, 09:10 a", "09:00 a, 09:10 a for Abe", 2),
+    ("09:00 a for Abe, 09:00 a", "09:00 a for Abe, 09:00 a", 0),
+  )
+  expect count(samples.bookings(two_types(), draft), samples.bookings(two_types(), plan)) == moved
+}
+
+test "visits trade times to spare a call, if they're of one type and both can come" {
+  (draft, plan, traded) = each(
+    (
+      "09:00 a for A, 09:10 a for B",
+      "09:10 a for A, 09:20 a for B",
+      "09:10 a for B, 09:20 a for A",
+    ),
+    ("09:00 a for A, 09:10 a", "09:10 a for A, 09:20 a", "09:10 a, 09:20 a for A"),
+    ("09:00 a, 09:10 a for B", "09:10 a, 09:20 a for B", "09:10 a for B, 09:20 a"),
+    (
+      "09:00 a for A, 09:10 b for B",
+      "09:10 a for A, 09:20 b for B",
+      "09:10 a for A, 09:20 b for B",
+    ),
+    (
+      "09:00 a for A window 09:00-09:10, 09:10 a",
+      "09:10 a for A window 09:00-09:10, 09:20 a",
+      "09:10 a for A window 09:00-09:10, 09:20 a",
+    ),
+  )
+  clinic = two_types()
+  expect without_needless_moves(samples.bookings(clinic, draft), samples.bookings(clinic, plan))
+    == samples.bookings(clinic, traded)
+}
+
+// Returns an invented draft with names, and the same after some random changes.
+fn shuffled(seed: Int) -> (Template, Template) {
+  (_, draft) = samples.invented_with_names(seed)
+  var rng = random.new(seed), plan = draft
+  for _ in 0..rng.below(30) {
+    changes = plan.possible_changes(:every_slot)
+    change = rng.choice(changes) else break
+    plan = plan.changed(change) else panic("it can be made")
+  }
+
+  (draft, plan)
+}
+
+test "the count is the number of bookings that have a time under Was" (seed: u32) {
+  (draft, plan) = shuffled(seed)
+  var moved = 0
+  for at, was in plan.times_in(draft) {
+    if was != plan.bookings[at].start { moved += 1 }
+  }
+
+  expect count(draft, plan) == moved
+}
+
+test "trading keeps the times of each type, and leaves no trade that would help" (seed: u32) {
+  (draft, plan) = shuffled(seed)
+  traded = without_needless_moves(draft, plan)
+  expect traded.bookings.map(booking => (booking.start, booking.visit_type))
+    == plan.bookings.map(booking => (booking.start, booking.visit_type))
+  for first in traded.bookings {
+    for second in traded.bookings.filter(other => other.visit_type == first.visit_type) {
+      if traded.changed(:swap(first, second)) is some(again) {
+        expect count(draft, again) >= count(draft, traded)
+      }
+    }
+  }
+}
