@@ -5,6 +5,7 @@ import system
 import ./day
 import ./lines { Mistake }
 import ./luck
+import ./moves { MaxMoves }
 import ./office { Office }
 import ./office_file
 import ./report
@@ -27,6 +28,7 @@ type Command =
 data ReviseOptions {
   days: Days = default_days,  // how many days to rehearse
   seed: Int = 1,              // another seed gives other days
+  max_moves: MaxMoves?,       // move at most this many bookings
   template_only: Bool,        // print just the revised template, in the form of a draft
 }
 
@@ -70,7 +72,7 @@ fn print(text: Str) {
 
 fn revise(clinic: Office, draft: Template, options: ReviseOptions) {
   days = luck.draw_days(clinic, draft, options.seed, options.days)
-  revised = search.revise(clinic, draft, days)
+  revised = search.revise(clinic, draft, days, options.max_moves)
   if options.template_only {
     print(revised.plan.file_text(clinic))
   } else {

@@ -587,3 +587,56 @@ test "one patient is moved a long way, and not three a short way" with scenarios
     }
   })
 }
+
+test "the one move that's allowed goes where it helps most" with scenarios {
+  draft = """
+    09:00 exam for Abe fixed
+    09:00 exam for Ito window 09:00-09:30
+    13:00 crown for Kato fixed
+    13:00 crown for Mori window 13:00-14:00
+    """
+  with_draft(draft, () => {
+    expect run_command("revise office draft --days 10 --template-only --max-moves 1")
+      == CommandResult {
+        stdout: """
+          09:00 exam for Abe fixed
+          09:00 exam for Ito window 09:00-09:30
+          13:00 crown for Kato fixed
+          14:00 crown for Mori window 13:00-14:00
+
+          """,
+      }
+  })
+}
+
+test "too few moves to mend lunch leave the draft as it was, with exit code 1" with scenarios {
+  draft = """
+    11:30 crown for Sato
+    11:30 crown
+    """
+  with_draft(draft, () => {
+    expect run_command("revise office draft --days 10 --template-only --max-moves 1")
+      == CommandResult {
+        exit_code: 1,
+        stdout: """
+          11:30 crown
+          11:30 crown for Sato
+
+          """,
+        stderr: "chairside: no changes were found that meet the lunch limit, so the draft is unchanged\n",
+      }
+  })
+}
+
+test "--max-moves takes any whole number from 0, and limits unnamed bookings too" with scenarios {
+  with_draft("09:00 exam\n09:00 exam\n09:00 exam\n", () => {
+    for (limit, moved) in [(0, 0), (1, 1), (2, 2), (Int.max_value(), 2)] {
+      outcome = run_command("revise office draft --days 1 --max-moves {limit}")
+      expect outcome.exit_code == 0 and outcome.stdout.lines()[2] == "Bookings moved: {moved} of 3."
+    }
+
+    for limit in ["-1", "1.5", "few", ""] {
+      expect run_command("revise office draft --max-moves {limit}").exit_code == 2
+    }
+  })
+}

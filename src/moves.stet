@@ -1,5 +1,24 @@
 // Which bookings a revision moves. Each move is a phone call, so they're counted and kept few.
-import ./template { Booking, Change, Template }
+import ./template { Booking, Change, Reach, Template }
+
+pub type MaxMoves = Int where it >= 0
+
+// How far a revision may stray from its draft.
+pub data Allowance { draft: Template, max_moves: MaxMoves? }
+
+// Doubling steps are quicker, but could jump over the only times that a patient can come, or the
+// best use of a scarce move.
+pub fn Allowance.reach(self) -> Reach {
+  if @draft.has_names() or @max_moves is not none { :every_slot } else { :doubling_steps }
+}
+
+// Returns the template after a change and any trades that spare a call. It returns none if the
+// change can't be made, or would leave too many bookings moved.
+pub fn Allowance.apply(self, plan: Template, change: Change) -> Template? {
+  after = without_needless_moves(@draft, try plan.changed(change))
+  if @max_moves is some(most) and count(@draft, after) > most { return none }
+  after
+}
 
 // How many bookings are away from their draft times. `plan` has to have the draft's visits.
 pub fn count(draft: Template, plan: Template) -> Int {
@@ -15,7 +34,7 @@ pub fn count(draft: Template, plan: Template) -> Int {
 
 // Has visits of one type trade times, for as long as that moves fewer bookings. Only the names
 // change places, so the days go just the same.
-pub fn without_needless_moves(draft: Template, take plan: Template) -> Template {
+fn without_needless_moves(draft: Template, take plan: Template) -> Template {
   while after_a_helpful_trade(draft, plan) is some(traded) { plan = traded }
   plan
 }

@@ -5,10 +5,10 @@
 // sample can miss a rare delay, so if none is kept, the round goes on to try every change.
 import parallel
 import ./luck { Luck }
-import ./moves
+import ./moves { Allowance, MaxMoves }
 import ./office { Office }
 import ./score { Outcome }
-import ./template { Change, Reach, Template, same_visits }
+import ./template { Change, Template, same_visits }
 
 const sample_size = 64
 
@@ -22,7 +22,12 @@ pub data Revision {
   rejected_for_lunch: Int = 0,  // different changes that would otherwise have been kept
 }
 
-pub fn revise(clinic: Office, draft: Template, days: [Luck]) -> Revision {
+pub fn revise(
+  clinic: Office,
+  draft: Template,
+  days: [Luck],
+  max_moves: MaxMoves? = none,
+) -> Revision {
   claim same_visits(result.plan, draft) and result.plan.hours == draft.hours
 
   // The manager is never handed a new template that breaks the lunch limit.
@@ -37,9 +42,10 @@ pub fn revise(clinic: Office, draft: Template, days: [Luck]) -> Revision {
   }
 
   // No shift, swap or slide is left that keeps the limit and saves a tenth of a minute a day.
+  spec allowed = Allowance { draft, max_moves }
   claim if result.keeps_lunch {
-    every change in result.plan.possible_changes(reach_for(draft)) {
-      if result.plan.changed(change) is some(candidate) {
+    every change in result.plan.possible_changes(allowed.reach()) {
+      if allowed.apply(result.plan, change) is some(candidate) {
         not is_clear_gain(
           clinic,
           score.outcomes(clinic, result.plan, days),
@@ -49,11 +55,12 @@ pub fn revise(clinic: Office, draft: Template, days: [Luck]) -> Revision {
     }
   }
 
-  var search = Search { draft, plan: draft, outcomes: score.outcomes(clinic, draft, days) }
+  allowance = Allowance { draft, max_moves }
+  var search = Search { allowance, plan: draft, outcomes: score.outcomes(clinic, draft, days) }
   var round = 0
   loop {
-    changes = search.plan.possible_changes(reach_for(draft))
-    promising = promising_changes(clinic, search.plan, changes, days, search.outcomes, round)
+    changes = search.plan.possible_changes(allowance.reach())
+    promising = search.promising_changes(clinic, days, changes, round)
     has_improved =
       search.try_each(clinic, days, promising) or search.try_each(clinic, days, changes)
     if not has_improved { break }
@@ -67,14 +74,9 @@ pub fn revise(clinic: Office, draft: Template, days: [Luck]) -> Revision {
   Revision { plan: search.plan, kept: search.kept, rejected_for_lunch: search.rejected.size }
 }
 
-// Doubling steps are quicker, but could jump over the only times that a patient can come.
-fn reach_for(draft: Template) -> Reach {
-  if draft.has_names() { :every_slot } else { :doubling_steps }
-}
-
 // The best template so far, and how it does on each of the days.
 type Search {
-  draft: Template,
+  allowance: Allowance,
   plan: Template,
   outcomes: List<Outcome>,
   kept: Int = 0,
@@ -89,7 +91,7 @@ fn Search.try_each(edit self, clinic: Office, days: [Luck], changes: [Change]) -
   claim is_no_worse(clinic, old @outcomes, @outcomes)
   claim if not result {
     @plan == old @plan and every change in changes {
-      if @plan.changed(change) is some(candidate) {
+      if @allowance.apply(@plan, change) is some(candidate) {
         not is_clear_gain(clinic, @outcomes, score.outcomes(clinic, candidate, days))
       }
     }
@@ -97,8 +99,7 @@ fn Search.try_each(edit self, clinic: Office, days: [Luck], changes: [Change]) -
 
   var has_improved = false
   for change in changes {
-    changed = @plan.changed(change) else continue  // Its booking has moved since.
-    candidate = moves.without_needless_moves(@draft, changed)
+    candidate = @allowance.apply(@plan, change) else continue
     outcomes = score.outcomes(clinic, candidate, days)
     match judge(clinic, @outcomes, outcomes) {
       :better => {
@@ -161,27 +162,36 @@ fn stayed_late(days: [Outcome]) -> Int {
 }
 
 // Returns the changes that do better than the template on a sample of the days, best first, and
-// the shorter move first in a tie. `outcomes` are the template's own, for all of the days.
-fn promising_changes(
+// the shorter move first in a tie.
+fn Search.promising_changes(
+  self,
   clinic: Office,
-  plan: Template,
-  changes: [Change],
   days: [Luck],
-  outcomes: [Outcome],
+  changes: [Change],
   round: Int,
 ) -> List<Change> {
-  is_mending_lunch = not score.keeps_lunch(clinic.lunch_limit, outcomes)
-  chosen = if is_mending_lunch { worst_lunch_days(outcomes) } else { sample_days(days.size, round) }
-  sample = chosen.map(at => copy days[at])
-  to_beat = rank(clinic, chosen.map(at => outcomes[at]), is_mending_lunch)
+  is_mending_lunch = not score.keeps_lunch(clinic.lunch_limit, @outcomes)
+  chosen = if is_mending_lunch {
+    worst_lunch_days(@outcomes)
+  } else {
+    sample_days(days.size, round)
+  }
 
-  var ranked = parallel.map(changes, change => {
-    candidate = plan.changed(change) else panic("a possible change can be made")
-    (rank(clinic, score.outcomes(clinic, candidate, sample), is_mending_lunch), change)
+  sample = chosen.map(at => copy days[at])
+  to_beat = rank(clinic, chosen.map(at => @outcomes[at]), is_mending_lunch)
+
+  ranks = parallel.map(changes, change => {
+    @allowance.apply(@plan, change).map(candidate => {
+      rank(clinic, score.outcomes(clinic, candidate, sample), is_mending_lunch)
+    })
   })
 
-  ranked.retain(((its_rank, _)) => its_rank < to_beat)
-  ranked.sort_by(((its_rank, change)) => (its_rank, change.distance(plan.hours)))
+  var ranked = List<((Int, Int), Change)>()
+  for at, change in changes {
+    if ranks[at] is some(its_rank) and its_rank < to_beat { ranked.push((its_rank, change)) }
+  }
+
+  ranked.sort_by(((its_rank, change)) => (its_rank, change.distance(@plan.hours)))
   ranked.map(((_, change)) => change)
 }
 

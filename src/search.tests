@@ -218,3 +218,61 @@ test "the rounds take turns at the days, so that each day gets into a sample" {
   screened = [0, 1, 2].flat_map(round => sample_days(150, round))
   expect screened == List.filled_by(3 * sample_size, at => at % 150)
 }
+
+// Counts the moves as a manager would, by crossing off each line that's the same in both files.
+fn lines_changed(clinic: Office, draft: Template, plan: Template) -> Int {
+  var left = draft.file_text(clinic).lines().map(line => "{line}")
+  for line in plan.file_text(clinic).lines() {
+    if left.find_where(other => other == line) is some(at) { _ = left.remove(at) }
+  }
+
+  left.size
+}
+
+// The template's lines, without their times.
+fn visits_of(clinic: Office, plan: Template) -> List<Text> {
+  plan.file_text(clinic).lines().map(line => "{line[6..]}").sorted()
+}
+
+type FewMoves = Int where 0 <= it <= 6
+
+test "a revision can be carried out, and leaves no shift or trade that would help" (
+  seed: u32,
+  has_names: Bool,
+  max_moves: FewMoves?,
+) {
+  (clinic, draft) = if has_names {
+    samples.invented_with_names(seed)
+  } else {
+    samples.invented(seed)
+  }
+
+  days = luck.draw_days(clinic, draft, seed, 2)
+  revision = revise(clinic, draft, days, max_moves)
+  plan = revision.plan
+  moved = lines_changed(clinic, draft, plan)
+  most = max_moves else draft.bookings.size
+  expect moved <= most and moved == moves.count(draft, plan)
+  expect visits_of(clinic, plan) == visits_of(clinic, draft)
+  expect template.parse(clinic, plan.file_text(clinic)) == plan
+
+  for first in plan.bookings {
+    for second in plan.bookings.filter(other => other.visit_type == first.visit_type) {
+      traded = plan.changed(:swap(first, second)) else continue
+      expect lines_changed(clinic, draft, traded) >= moved
+    }
+  }
+
+  // With no names and no limit, shifts only go in doubling steps.
+  if not revision.keeps_lunch or (max_moves is none and not draft.has_names()) { return }
+  cost = score.cost(clinic, score.outcomes(clinic, plan, days))
+  for booking in plan.bookings {
+    for to in clinic.hours.slots() {
+      shifted = plan.changed(:shift(booking, to)) else continue
+      after = score.outcomes(clinic, shifted, days)
+      expect score.cost(clinic, after) >= cost
+        or not score.keeps_lunch(clinic.lunch_limit, after)
+        or lines_changed(clinic, draft, shifted) > most
+    }
+  }
+}
