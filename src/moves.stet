@@ -6,10 +6,17 @@ pub type MaxMoves = Int where it >= 0
 // How far a revision may stray from its draft.
 pub data Allowance { draft: Template, max_moves: MaxMoves? }
 
+pub fn Allowance.is_limited(self) -> Bool { @max_moves is not none }
+
 // Doubling steps are quicker, but could jump over the only times that a patient can come, or the
 // best use of a scarce move.
 pub fn Allowance.reach(self) -> Reach {
-  if @draft.has_names() or @max_moves is not none { :every_slot } else { :doubling_steps }
+  if @draft.has_names() or @is_limited() { :every_slot } else { :doubling_steps }
+}
+
+// How many of the allowed moves the template uses up. With no limit, moves are free.
+pub fn Allowance.spent(self, plan: Template) -> Int {
+  if @is_limited() { count(@draft, plan) } else { 0 }
 }
 
 // Returns the template after a change and any trades that spare a call. It returns none if the

@@ -3,6 +3,8 @@
 // Each round screens every possible change on a small sample of the days. Then it tries the
 // promising ones, best first, on all of the days, and only that decides whether one is kept. A
 // sample can miss a rare delay, so if none is kept, the round goes on to try every change.
+//
+// Under `--max-moves`, moves are scarce. A round then ends as soon as it has spent any.
 import parallel
 import ./luck { Luck }
 import ./moves { Allowance, MaxMoves }
@@ -11,6 +13,9 @@ import ./score { Outcome }
 import ./template { Change, Template, same_visits }
 
 const sample_size = 64
+
+// When moves are scarce, this many of a sample's best changes are ranked again on all of the days.
+const finalist_count = 32
 
 // A change has to save a minute in this many days. Less is likely chance, and isn't worth a move.
 const days_per_minute_saved = 10
@@ -61,8 +66,7 @@ pub fn revise(
   loop {
     changes = search.plan.possible_changes(allowance.reach())
     promising = search.promising_changes(clinic, days, changes, round)
-    has_improved =
-      search.try_each(clinic, days, promising) or search.try_each(clinic, days, changes)
+    has_improved = search.try_each(clinic, days, promising) or search.try_all(clinic, days, changes)
     if not has_improved { break }
     round += 1
   }
@@ -83,7 +87,14 @@ type Search {
   rejected: Set<Change> = Set(),
 }
 
-// Tries the changes in turn on all of the days, and keeps each that helps. Returns whether any did.
+// Tries the changes with no screening, and gives a scarce move to the best of them.
+fn Search.try_all(edit self, clinic: Office, days: [Luck], changes: [Change]) -> Bool {
+  if not @allowance.is_limited() { return @try_each(clinic, days, changes) }
+  @try_each(clinic, days, @best_first(clinic, days, @outcomes, changes))
+}
+
+// Tries the changes in turn on all of the days, and keeps each that helps, until one spends a
+// scarce move. Returns whether any helped.
 fn Search.try_each(edit self, clinic: Office, days: [Luck], changes: [Change]) -> Bool {
   proved require @outcomes == score.outcomes(clinic, @plan, days)
   claim @outcomes == score.outcomes(clinic, @plan, days)
@@ -103,10 +114,12 @@ fn Search.try_each(edit self, clinic: Office, days: [Luck], changes: [Change]) -
     outcomes = score.outcomes(clinic, candidate, days)
     match judge(clinic, @outcomes, outcomes) {
       :better => {
+        spends_a_move = @allowance.spent(candidate) > @allowance.spent(@plan)
         @plan = candidate
         @outcomes = outcomes
         @kept += 1
         has_improved = true
+        if spends_a_move { break }  // The rest have to be ranked afresh.
       }
       :breaks_lunch => @rejected.add(change)
       :no_better => {}
@@ -161,8 +174,7 @@ fn stayed_late(days: [Outcome]) -> Int {
   days.sum(outcome => outcome.stayed_into_lunch + outcome.stayed_after_closing)
 }
 
-// Returns the changes that do better than the template on a sample of the days, best first, and
-// the shorter move first in a tie.
+// Returns the changes that do better than the template on a sample of the days, best first.
 fn Search.promising_changes(
   self,
   clinic: Office,
@@ -177,23 +189,58 @@ fn Search.promising_changes(
     sample_days(days.size, round)
   }
 
-  sample = chosen.map(at => copy days[at])
-  to_beat = rank(clinic, chosen.map(at => @outcomes[at]), is_mending_lunch)
+  var promising =
+    @best_first(clinic, chosen.map(at => copy days[at]), chosen.map(at => @outcomes[at]), changes)
+  if not @allowance.is_limited() { return promising }
 
-  ranks = parallel.map(changes, change => {
-    @allowance.apply(@plan, change).map(candidate => {
-      rank(clinic, score.outcomes(clinic, candidate, sample), is_mending_lunch)
-    })
+  others = promising.split_off(min(finalist_count, promising.size))
+  @best_first(clinic, days, @outcomes, promising) + others
+}
+
+// Returns the changes that do better than the template on these days, where it had the outcomes
+// `before`. The one that saves most for each move that it spends is first, and the shorter in a
+// tie.
+fn Search.best_first(
+  self,
+  clinic: Office,
+  days: [Luck],
+  before: [Outcome],
+  changes: [Change],
+) -> List<Change> {
+  is_mending_lunch = not score.keeps_lunch(clinic.lunch_limit, @outcomes)
+  to_beat = rank(clinic, before, is_mending_lunch)
+  spent = @allowance.spent(@plan)
+
+  priorities = parallel.map(changes, change => {
+    candidate = try @allowance.apply(@plan, change)
+    after = score.outcomes(clinic, candidate, days)
+    calls = max(@allowance.spent(candidate) - spent, 1)
+
+    // Going further than the lunch limit asks would waste a scarce move.
+    if is_mending_lunch
+        and @allowance.is_limited()
+        and score.keeps_lunch(clinic.lunch_limit, after) {
+      return some(Priority { can_wait: false, rank: (calls, score.cost(clinic, after)) })
+    }
+
+    (minutes, tiebreak) = rank(clinic, after, is_mending_lunch)
+    if (minutes, tiebreak) >= to_beat { return none }
+    some(Priority { can_wait: true, rank: ((minutes - to_beat.0) / calls, tiebreak) })
   })
 
-  var ranked = List<((Int, Int), Change)>()
+  var ranked = List<(Priority, Change)>()
   for at, change in changes {
-    if ranks[at] is some(its_rank) and its_rank < to_beat { ranked.push((its_rank, change)) }
+    if priorities[at] is some(priority) { ranked.push((priority, change)) }
   }
 
-  ranked.sort_by(((its_rank, change)) => (its_rank, change.distance(@plan.hours)))
+  ranked.sort_by(((priority, change)) => (priority, change.distance(@plan.hours)))
   ranked.map(((_, change)) => change)
 }
+
+// Lower goes first.
+data Priority { can_wait: Bool, rank: (Int, Int) }
+
+Priority is Ordered
 
 // Lower is better.
 fn rank(clinic: Office, days: [Outcome], is_mending_lunch: Bool) -> (Int, Int) {

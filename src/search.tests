@@ -276,3 +276,31 @@ test "a revision can be carried out, and leaves no shift or trade that would hel
     }
   }
 }
+
+// Returns the names of the patients who are moved.
+fn phoned(draft: Template, revision: Revision) -> List<Text> {
+  moved = draft.bookings.filter(booking => not revision.plan.bookings.has(booking))
+  moved.map(booking => "{booking.name()}")
+}
+
+test "a scarce move goes to the bigger delay, even if no sample shows either" {
+  clinic = one_chair("30", "30 100%")
+  draft = samples.bookings(clinic, "10:30 a for Abe, 12:30 a for Ito")
+  var days = luck.draw_days(clinic, draft, 1, 500)
+  days[499].by_type[0][0].lateness = 20
+  days[499].by_type[0][1].lateness = 30
+  expect phoned(draft, revise(clinic, draft, days, 1)) == ["Ito"]
+}
+
+test "a scarce move goes to the change that meets the lunch limit, and not one that only gets close" {
+  // Moving Abe takes more minutes out of lunch, but only Ito stays past the limit.
+  clinic = samples.short_day(
+    "chairs 4\nhygienists 1\nvisit a\nstep x 10 dentist\nstep y 20 nobody\nvisit b\nstep x 31 hygienist",
+    lunch_limit: "20 100%",
+  )
+  draft = samples.bookings(
+    clinic,
+    "10:30 a for Abe, 10:30 a for Kato fixed, 10:30 a for Mori fixed, 10:50 b for Ito",
+  )
+  expect phoned(draft, revise(clinic, draft, luck.draw_days(clinic, draft, 1, 1), 1)) == ["Ito"]
+}

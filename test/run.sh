@@ -51,6 +51,12 @@ expect_exit 0 "$PROGRAM" replay "$office" revised
 expect_text out 'The draft keeps the lunch limit'
 [ "$(figure 'Wait per patient')" = "$wait" ]
 
+# Five moves have to keep the lunch limit, with a wait of 5.8 or less.
+expect_exit 0 "$PROGRAM" revise "$office" "$draft" --max-moves 5
+expect_text out 'The revised template keeps the lunch limit'
+expect_text out 'Bookings moved: 5 of 28.'
+expect_below 'the wait after five moves' "$(figure 'Wait per patient')" 5.85
+
 expect_exit 2 "$PROGRAM" timeline "$office" missing
 expect_text err 'no such file or folder'
 
