@@ -27,6 +27,21 @@ pub fn Allowance.apply(self, plan: Template, change: Change) -> Template? {
   after
 }
 
+// Returns the changes that put one moved booking back at its draft time, and use the move for
+// something else. There are none while a swap, which takes two moves, would fit anyway.
+pub fn Allowance.exchanges(self, plan: Template, visit: Size) -> List<Change> {
+  most = @max_moves else return []
+  booking = plan.bookings[visit]
+  booked = Booking { ..booking, start: plan.times_in(@draft)[visit] }
+  if booking == booked or most - @spent(plan) >= 2 { return [] }
+
+  put_back = Change.shift(booking, booked.start)
+  restored = plan.changed(put_back) else panic("a booking can go back to its draft time")
+  var others = restored.possible_changes(@reach())
+  others.retain(change => not (change is :shift(shifted, _) and shifted == booked))
+  others.map(change => Change.both(put_back, change))
+}
+
 // How many bookings are away from their draft times. `plan` has to have the draft's visits.
 pub fn count(draft: Template, plan: Template) -> Int {
   var moved = 0

@@ -4,7 +4,8 @@
 // promising ones, best first, on all of the days, and only that decides whether one is kept. A
 // sample can miss a rare delay, so if none is kept, the round goes on to try every change.
 //
-// Under `--max-moves`, moves are scarce. A round then ends as soon as it has spent any.
+// Under `--max-moves`, moves are scarce. A round then ends as soon as it has spent any, and once
+// they run out, one can be taken back to pay for a better one.
 import parallel
 import ./luck { Luck }
 import ./moves { Allowance, MaxMoves }
@@ -66,7 +67,9 @@ pub fn revise(
   loop {
     changes = search.plan.possible_changes(allowance.reach())
     promising = search.promising_changes(clinic, days, changes, round)
-    has_improved = search.try_each(clinic, days, promising) or search.try_all(clinic, days, changes)
+    has_improved = search.try_each(clinic, days, promising)
+      or search.try_exchanges(clinic, days, round)
+      or search.try_all(clinic, days, changes)
     if not has_improved { break }
     round += 1
   }
@@ -85,6 +88,18 @@ type Search {
   outcomes: List<Outcome>,
   kept: Int = 0,
   rejected: Set<Change> = Set(),
+}
+
+// Looks for a better use of each move that's been spent, until it finds one.
+fn Search.try_exchanges(edit self, clinic: Office, days: [Luck], round: Int) -> Bool {
+  for visit in 0..@plan.bookings.size {
+    exchanges = @allowance.exchanges(@plan, visit)
+    if exchanges.is_empty() { continue }
+    promising = @promising_changes(clinic, days, exchanges, round)
+    if @try_each(clinic, days, promising) { return true }
+  }
+
+  false
 }
 
 // Tries the changes with no screening, and gives a scarce move to the best of them.

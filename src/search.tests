@@ -304,3 +304,20 @@ test "a scarce move goes to the change that meets the lunch limit, and not one t
   )
   expect phoned(draft, revise(clinic, draft, luck.draw_days(clinic, draft, 1, 1), 1)) == ["Ito"]
 }
+
+test "a move is taken back when a swap would make better use of it" {
+  // Moving Kato saves 30 minutes for one move, so that's done first. The swap saves 50 for two.
+  clinic = samples.short_day(
+    "chairs 1\nhygienists 0\novertime-weight 1\n"
+      + "visit long\nstep a 60 dentist\nvisit short\nstep a 10 dentist\nvisit a\nstep a 30 dentist"
+  )
+  draft = samples.bookings(clinic, """
+    09:00 short for Abe window 09:00-09:00 12:50-12:50
+    10:00 a for Kato window 10:00-10:30
+    10:00 a for Mori fixed
+    12:50 long for Ito window 09:00-09:00 12:50-12:50
+    """)
+  (max_moves, names) = each((1, "Kato"), (2, "Abe Ito"), (3, "Abe Kato Ito"))
+  revision = revise(clinic, draft, luck.draw_days(clinic, draft, 1, 1), max_moves)
+  expect phoned(draft, revision).join(" ") == names
+}

@@ -99,7 +99,11 @@ pub spec fn same_visits(a: Template, b: Template) -> Bool {
 
 // A change names bookings by value and not by position, so it keeps its meaning after other
 // changes.
-pub type Change = shift(Booking, to: TimeOfDay) | swap(Booking, Booking) | slide(Slide)
+pub type Change =
+  | shift(Booking, to: TimeOfDay)
+  | swap(Booking, Booking)
+  | slide(Slide)
+  | both(Change, Change)  // one and then the other
 
 // Shifts every booking from `first` to `last` together. That can make room in the middle of a
 // session, where moving any one of them would only crowd its neighbor. A patient who can't come at
@@ -112,6 +116,7 @@ pub fn Change.distance(self, hours: Hours) -> Int {
     :shift(booking, to) => (to - booking.start).abs()
     :swap(first, second) => (first.start - second.start).abs()
     :slide(_) => hours.grid
+    :both(first, second) => first.distance(hours) + second.distance(hours)
   }
 }
 
@@ -120,7 +125,7 @@ pub fn Change.distance(self, hours: Hours) -> Int {
 pub fn Template.changed(self, change: Change) -> Template? {
   claim if result is some(after) { same_visits(after, self) and after.hours == @hours }
 
-  var bookings = @bookings
+  var bookings = copy @bookings
   match change {
     :shift(booking, to) => {
       if not @hours.is_slot(to) or not booking.allows(to) { return none }
@@ -140,6 +145,7 @@ pub fn Template.changed(self, change: Change) -> Template? {
         }
       }
     }
+    :both(first, second) => return (try @changed(first)).changed(second)
   }
 
   put_in_order(edit bookings)
