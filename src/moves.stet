@@ -27,19 +27,38 @@ pub fn Allowance.apply(self, plan: Template, change: Change) -> Template? {
   after
 }
 
-// Returns the changes that put one moved booking back at its draft time, and use the move for
-// something else. There are none while a swap, which takes two moves, would fit anyway.
-pub fn Allowance.exchanges(self, plan: Template, visit: Size) -> List<Change> {
-  most = @max_moves else return []
-  booking = plan.bookings[visit]
-  booked = Booking { ..booking, start: plan.times_in(@draft)[visit] }
-  if booking == booked or most - @spent(plan) >= 2 { return [] }
+// Returns the changes that a round of the search looks at first.
+pub fn Allowance.first_changes(self, plan: Template) -> List<Change> {
+  plan.possible_changes(if @is_limited() { :every_slot } else { :doubling_steps })
+}
 
-  put_back = Change.shift(booking, booked.start)
-  restored = plan.changed(put_back) else panic("a booking can go back to its draft time")
-  var others = restored.possible_changes(@reach())
-  others.retain(change => not (change is :shift(shifted, _) and shifted == booked))
-  others.map(change => Change.both(put_back, change))
+// Returns a longer list, for when none of those helps.
+pub fn Allowance.further_changes(self, plan: Template) -> List<Change> {
+  if @max_moves is some(most) {
+    has_room_for_a_swap = most - @spent(plan) >= 2
+    return if has_room_for_a_swap { [] } else { exchanges(@draft, plan) }
+  }
+
+  if @draft.has_names() { plan.possible_changes(:every_slot) } else { [] }
+}
+
+// Returns each way to put one booking back at its draft time, and use its move for something else.
+fn exchanges(draft: Template, plan: Template) -> List<Change> {
+  var changes = List<Change>()
+  for visit, was in plan.times_in(draft) {
+    booking = plan.bookings[visit]
+    if booking.start == was { continue }
+
+    put_back = Change.shift(booking, was)
+    restored = plan.changed(put_back) else panic("a booking can go back to its draft time")
+    for change in take restored.possible_changes(:every_slot) {
+      is_plain_shift =
+        change is :shift(again, _) and again.start == was and again.is_same_visit(booking)
+      if not is_plain_shift { changes.push(:both(copy put_back, change)) }
+    }
+  }
+
+  changes
 }
 
 // How many bookings are away from their draft times. `plan` has to have the draft's visits.

@@ -1,6 +1,6 @@
 // Improves a draft by one change at a time, until no change helps.
 //
-// Each round screens every possible change on a small sample of the days. Then it tries the
+// Each round screens the possible changes on a small sample of the days. Then it tries the
 // promising ones, best first, on all of the days, and only that decides whether one is kept. A
 // sample can miss a rare delay, so if none is kept, the round goes on to try every change.
 //
@@ -65,11 +65,9 @@ pub fn revise(
   var search = Search { allowance, plan: draft, outcomes: score.outcomes(clinic, draft, days) }
   var round = 0
   loop {
-    changes = search.plan.possible_changes(allowance.reach())
-    promising = search.promising_changes(clinic, days, changes, round)
-    has_improved = search.try_each(clinic, days, promising)
-      or search.try_exchanges(clinic, days, round)
-      or search.try_all(clinic, days, changes)
+    has_improved = search.try_promising(clinic, days, allowance.first_changes(search.plan), round)
+      or search.try_promising(clinic, days, allowance.further_changes(search.plan), round)
+      or search.try_each(clinic, days, search.unscreened_changes(clinic, days))
     if not has_improved { break }
     round += 1
   }
@@ -90,22 +88,20 @@ type Search {
   rejected: Set<Change> = Set(),
 }
 
-// Looks for a better use of each move that's been spent, until it finds one.
-fn Search.try_exchanges(edit self, clinic: Office, days: [Luck], round: Int) -> Bool {
-  for visit in 0..@plan.bookings.size {
-    exchanges = @allowance.exchanges(@plan, visit)
-    if exchanges.is_empty() { continue }
-    promising = @promising_changes(clinic, days, exchanges, round)
-    if @try_each(clinic, days, promising) { return true }
-  }
-
-  false
+inline fn Search.try_promising(
+  edit self,
+  clinic: Office,
+  days: [Luck],
+  changes: [Change],
+  round: Int,
+) -> Bool {
+  @try_each(clinic, days, @promising_changes(clinic, days, changes, round))
 }
 
-// Tries the changes with no screening, and gives a scarce move to the best of them.
-fn Search.try_all(edit self, clinic: Office, days: [Luck], changes: [Change]) -> Bool {
-  if not @allowance.is_limited() { return @try_each(clinic, days, changes) }
-  @try_each(clinic, days, @best_first(clinic, days, @outcomes, changes))
+// Returns every change that could help. If moves are scarce, the best is first.
+fn Search.unscreened_changes(self, clinic: Office, days: [Luck]) -> List<Change> {
+  changes = @plan.possible_changes(@allowance.reach())
+  if @allowance.is_limited() { @best_first(clinic, days, @outcomes, changes) } else { changes }
 }
 
 // Tries the changes in turn on all of the days, and keeps each that helps, until one spends a
