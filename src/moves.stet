@@ -1,5 +1,5 @@
 // Which bookings a revision moves. Each move is a phone call, so they're counted and kept few.
-import ./template { Booking, Change, Reach, Template }
+import ./template { Booking, Change, Reach, Template, same_visits }
 
 pub type MaxMoves = Int where it >= 0
 
@@ -19,9 +19,19 @@ pub fn Allowance.spent(self, plan: Template) -> Int {
   if @is_limited() { count(@draft, plan) } else { 0 }
 }
 
+pub spec fn Allowance.has_room_for(self, plan: Template) -> Bool {
+  if @max_moves is some(most) { missing_from(@draft, plan) <= most }
+}
+
 // Returns the template after a change and any trades that spare a call. It returns none if the
 // change can't be made, or would leave too many bookings moved.
 pub fn Allowance.apply(self, plan: Template, change: Change) -> Template? {
+  claim if result is some(after) {
+    same_visits(after, plan) and after.hours == plan.hours and @has_room_for(after)
+  }
+
+  claim if plan.changed(change) is some(after) and @has_room_for(after) { result is not none }
+
   after = without_needless_moves(@draft, try plan.changed(change))
   if @max_moves is some(most) and count(@draft, after) > most { return none }
   after
@@ -61,10 +71,33 @@ fn exchanges(draft: Template, plan: Template) -> List<Change> {
   changes
 }
 
+// How many of the draft's lines are left after crossing off one for each line of the plan that's
+// the same.
+pub spec fn missing_from(draft: Template, plan: Template) -> Int {
+  uncrossed(draft.bookings, plan.bookings)
+}
+
+spec fn uncrossed(lines: [Booking], others: [Booking]) -> Int {
+  last = lines.last() else return 0
+  is_left = lines.count(line => line == last) > others.count(line => line == last)
+  uncrossed(lines[..lines.size - 1], others) + Int(is_left)
+}
+
+pub proof fn nothing_is_missing_from_itself(draft: Template) {
+  claim missing_from(draft, draft) == 0
+  prove every size in 0..=draft.bookings.size {
+    uncrossed(draft.bookings[..size], draft.bookings) == 0
+  }
+}
+
 // How many bookings are away from their draft times. `plan` has to have the draft's visits.
 pub fn count(draft: Template, plan: Template) -> Int {
+  claim result == missing_from(draft, plan)
+
   var moved = 0
   for at, booking in draft.bookings {
+    invariant moved == uncrossed(draft.bookings[..at], plan.bookings)
+
     // Only unnamed bookings can be alike, and as many of those as possible count as unmoved.
     alike_before = draft.bookings[..at].count(other => other == booking)
     if plan.bookings.count(other => other == booking) <= alike_before { moved += 1 }
@@ -76,11 +109,20 @@ pub fn count(draft: Template, plan: Template) -> Int {
 // Has visits of one type trade times, for as long as that moves fewer bookings. Only the names
 // change places, so the days go just the same.
 fn without_needless_moves(draft: Template, take plan: Template) -> Template {
+  claim same_visits(result, old plan) and result.hours == (old plan).hours
+  claim missing_from(draft, result) <= missing_from(draft, old plan)
+
   while after_a_helpful_trade(draft, plan) is some(traded) { plan = traded }
   plan
 }
 
 fn after_a_helpful_trade(draft: Template, plan: Template) -> Template? {
+  claim if result is some(traded) {
+    same_visits(traded, plan)
+      and traded.hours == plan.hours
+      and missing_from(draft, traded) < missing_from(draft, plan)
+  }
+
   if not plan.has_names() { return none }
   for trade in trades_back(draft, plan) {
     traded = plan.changed(trade) else continue

@@ -100,6 +100,8 @@ pub fn Hours.is_slot(self, time: Int) -> Bool {
 
 // Returns the times that a visit may be booked at, in order.
 pub fn Hours.slots(self) -> List<TimeOfDay> {
+  claim every time: TimeOfDay { result.has(time) == @is_slot(time) }
+
   var slots = List<TimeOfDay>()
   for time in @opens..@closes {
     if @is_slot(time) { slots.push(time) }

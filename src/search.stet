@@ -36,6 +36,15 @@ pub fn revise(
 ) -> Revision {
   claim same_visits(result.plan, draft) and result.plan.hours == draft.hours
 
+  // Each named patient is there once, with their own type of visit, at a time that their line
+  // allows.
+  claim every booked in draft.bookings { template.keeps_appointment(result.plan, booked) } by {
+    template.appointment_is_kept(draft, result.plan, booked)
+  }
+
+  // No more bookings are moved than the manager allows.
+  claim if max_moves is some(most) { moves.missing_from(draft, result.plan) <= most }
+
   // The manager is never handed a new template that breaks the lunch limit.
   claim result.keeps_lunch or result.plan == draft
   claim result.keeps_lunch
@@ -61,6 +70,13 @@ pub fn revise(
     }
   }
 
+  // With any name or a limit, that covers every slot that a booking's line allows.
+  claim if result.keeps_lunch and (draft.has_names() or max_moves is not none) {
+    changes = result.plan.possible_changes(allowed.reach())
+    every booking in result.plan.bookings { result.plan.has_every_shift(changes, booking) }
+  }
+
+  proof moves.nothing_is_missing_from_itself(draft)
   allowance = Allowance { draft, max_moves }
   var search = Search { allowance, plan: draft, outcomes: score.outcomes(clinic, draft, days) }
   var round = 0
@@ -110,6 +126,7 @@ fn Search.try_each(edit self, clinic: Office, days: [Luck], changes: [Change]) -
   proved require @outcomes == score.outcomes(clinic, @plan, days)
   claim @outcomes == score.outcomes(clinic, @plan, days)
   claim same_visits(@plan, old @plan) and @plan.hours == old @plan.hours
+  claim @allowance == old @allowance and (@plan == old @plan or @allowance.has_room_for(@plan))
   claim is_no_worse(clinic, old @outcomes, @outcomes)
   claim if not result {
     @plan == old @plan and every change in changes {
@@ -218,6 +235,15 @@ fn Search.best_first(
   before: [Outcome],
   changes: [Change],
 ) -> List<Change> {
+  claim if score.keeps_lunch(clinic.lunch_limit, @outcomes) {
+    every change in changes {
+      if @allowance.apply(@plan, change) is some(candidate)
+          and is_clear_gain(clinic, before, score.outcomes(clinic, candidate, days)) {
+        result.has(change)
+      }
+    }
+  }
+
   is_mending_lunch = not score.keeps_lunch(clinic.lunch_limit, @outcomes)
   to_beat = rank(clinic, before, is_mending_lunch)
   spent = @allowance.spent(@plan)
@@ -241,6 +267,10 @@ fn Search.best_first(
 
   var ranked = List<(Priority, Change)>()
   for at, change in changes {
+    invariant every done in 0..at {
+      if priorities[done] is some(priority) { ranked.has((priority, changes[done])) }
+    }
+
     if priorities[at] is some(priority) { ranked.push((priority, change)) }
   }
 

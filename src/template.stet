@@ -17,6 +17,10 @@ pub fn Booking.allows(self, time: Int) -> Bool {
   if @patient is some(patient) { patient.can_come_at(time) } else { true }
 }
 
+pub spec fn Booking.is_for(self, name: Text) -> Bool {
+  @patient is some(patient) and patient.name == name
+}
+
 // Whether the two differ in nothing but their times.
 pub fn Booking.is_same_visit(self, other: Booking) -> Bool {
   @visit_type == other.visit_type and @patient == other.patient
@@ -29,6 +33,8 @@ pub type Template { pub readonly hours: Hours, pub readonly bookings: List<Booki
   claim every booking in @bookings { @hours.is_slot(booking.start) }
   // Every patient can come at their time.
   claim every booking in @bookings { booking.allows(booking.start) }
+  // Nobody is booked twice.
+  claim every name: Text { @bookings.count(booking => booking.is_for(name)) <= 1 }
 
 pub fn Template.has_names(self) -> Bool { @bookings.any(booking => booking.patient is not none) }
 
@@ -42,6 +48,10 @@ pub fn parse(clinic: Office, text: Str) -> Template {
   var bookings = List<Booking>(), names = Set<Text>()
   var all_lines = lines.split(text)
   for edit line in all_lines {
+    invariant every taken: Text {
+      bookings.count(booking => booking.is_for(taken)) <= Int(names.has(taken))
+    }
+
     start = line.time()
     name = line.word("a type of visit")
     patient: Patient? = if line.has_more() { patients.parse(edit line, start) } else { none }
@@ -89,12 +99,41 @@ pub fn Template.file_text(self, clinic: Office) -> Text {
   text
 }
 
-// Whether the two have just as many visits of each type.
+// Whether the two have just as many visits of each type, and the same patients on the same terms.
 pub spec fn same_visits(a: Template, b: Template) -> Bool {
   every visit_type: Int {
     a.bookings.count(booking => booking.visit_type == visit_type)
       == b.bookings.count(booking => booking.visit_type == visit_type)
   }
+    and every visit: Booking {
+      a.bookings.count(booking => booking.is_same_visit(visit))
+        == b.bookings.count(booking => booking.is_same_visit(visit))
+    }
+}
+
+// Whether the plan does right by the patient, if any, who has this booking in the draft. The code
+// has its own test of when they can come, so that one slip can't change both.
+pub spec fn keeps_appointment(plan: Template, booked: Booking) -> Bool {
+  patient = booked.patient else return true
+  plan.bookings.count(booking => booking.is_for(patient.name)) == 1
+    and any booking in plan.bookings {
+      booking.is_for(patient.name)
+        and booking.visit_type == booked.visit_type
+        and match patient.availability {
+          :any_time => true
+          :fixed(_) => booking.start == booked.start
+          :window(ranges) => any range in ranges { range.first <= booking.start <= range.last }
+        }
+    }
+}
+
+pub proof fn appointment_is_kept(draft: Template, plan: Template, booked: Booking) {
+  require same_visits(plan, draft), draft.bookings.has(booked)
+  claim keeps_appointment(plan, booked)
+
+  prove draft.bookings.count(booking => booking.is_same_visit(booked)) > 0
+  prove plan.bookings.count(booking => booking.is_same_visit(booked)) > 0
+  prove any booking in plan.bookings { booking.is_same_visit(booked) }
 }
 
 // A change names bookings by value and not by position, so it keeps its meaning after other
@@ -124,6 +163,9 @@ pub fn Change.distance(self, hours: Hours) -> Int {
 // would leave the grid, or needs a patient to come when they can't.
 pub fn Template.changed(self, change: Change) -> Template? {
   claim if result is some(after) { same_visits(after, self) and after.hours == @hours }
+  claim if change is :shift(booking, to) {
+    (result is not none) == (@bookings.has(booking) and @hours.is_slot(to) and booking.allows(to))
+  }
 
   var bookings = copy @bookings
   match change {
@@ -162,28 +204,52 @@ pub type Reach = doubling_steps | every_slot
 // Returns the changes that are worth trying, and that the patients can come for: shifts, slides and
 // every swap that makes a difference.
 pub fn Template.possible_changes(self, reach: Reach) -> List<Change> {
-  slots = @hours.slots()
+  claim if reach is :every_slot {
+    every booking in @bookings { @has_every_shift(result, booking) }
+  }
+
   var distinct = @bookings
   distinct.dedup()
 
   var changes = List<Change>()
   for at, booking in distinct {
-    times = match reach {
-      :doubling_steps => doubling_steps(@hours, slots, booking.start)
-      :every_slot => slots.filter(slot => slot != booking.start)
+    invariant if reach is :every_slot {
+      every done in distinct[..at] { @has_every_shift(changes, done) }
     }
 
-    for to in times {
-      if booking.allows(to) { changes.push(:shift(booking, to)) }
-    }
+    changes.append(@shifts_of(booking, reach))
+    spec with_shifts = changes
 
     for other in distinct[at + 1..] {
+      invariant every change in with_shifts { changes.has(change) }
+
       differs = other.start != booking.start and other.visit_type != booking.visit_type
       if differs and can_swap(booking, other) { changes.push(:swap(booking, other)) }
     }
   }
 
   changes + @possible_slides().map(slide => Change.slide(slide))
+}
+
+// Whether there's a shift to each other slot that the booking's line allows.
+pub spec fn Template.has_every_shift(self, changes: [Change], booking: Booking) -> Bool {
+  every to: TimeOfDay {
+    if to != booking.start and @hours.is_slot(to) and booking.allows(to) {
+      changes.has(:shift(booking, to))
+    }
+  }
+}
+
+fn Template.shifts_of(self, booking: Booking, reach: Reach) -> List<Change> {
+  claim if reach is :every_slot { @has_every_shift(result, booking) }
+
+  slots = @hours.slots()
+  times = match reach {
+    :doubling_steps => doubling_steps(@hours, slots, booking.start)
+    :every_slot => slots.filter(slot => slot != booking.start)
+  }
+
+  times.filter(to => booking.allows(to)).map(to => Change.shift(copy booking, to))
 }
 
 // Returns the slots that are 1, 2, 4, 8 or more from `start`, either way and even across lunch. If
