@@ -1,4 +1,6 @@
 // Which bookings a revision moves. Each move is a phone call, so they're counted and kept few.
+part proofs/moves
+
 import ./template { Booking, Change, Reach, Template, same_visits }
 
 pub type MaxMoves = Int where it >= 0
@@ -27,7 +29,10 @@ pub spec fn Allowance.has_room_for(self, plan: Template) -> Bool {
 // change can't be made, or would leave too many bookings moved.
 pub fn Allowance.apply(self, plan: Template, change: Change) -> Template? {
   claim if result is some(after) {
-    same_visits(after, plan) and after.hours == plan.hours and @has_room_for(after)
+    same_visits(after, plan)
+      and after.hours == plan.hours
+      and @has_room_for(after)
+      and has_no_needless_move(@draft, after)
   }
 
   claim if plan.changed(change) is some(after) and @has_room_for(after) { result is not none }
@@ -78,16 +83,11 @@ pub spec fn missing_from(draft: Template, plan: Template) -> Int {
 }
 
 spec fn uncrossed(lines: [Booking], others: [Booking]) -> Int {
+  claim result >= 0
+
   last = lines.last() else return 0
   is_left = lines.count(line => line == last) > others.count(line => line == last)
   uncrossed(lines[..lines.size - 1], others) + Int(is_left)
-}
-
-pub proof fn nothing_is_missing_from_itself(draft: Template) {
-  claim missing_from(draft, draft) == 0
-  prove every size in 0..=draft.bookings.size {
-    uncrossed(draft.bookings[..size], draft.bookings) == 0
-  }
 }
 
 // How many bookings are away from their draft times. `plan` has to have the draft's visits.
@@ -106,10 +106,35 @@ pub fn count(draft: Template, plan: Template) -> Int {
   moved
 }
 
+// Whether these two visits are of one type, and each could come at the other's time.
+spec fn can_trade(first: Booking, second: Booking) -> Bool {
+  first.visit_type == second.visit_type
+    and first.allows(second.start)
+    and second.allows(first.start)
+}
+
+spec fn trade_is_no_help(draft: Template, plan: Template, first: Booking, second: Booking) -> Bool {
+  every traded: Template {
+    if template.is_swap(traded, plan, first, second) {
+      missing_from(draft, traded) >= missing_from(draft, plan)
+    }
+  }
+}
+
+// Whether no two visits could trade times, and leave fewer bookings moved.
+pub spec fn has_no_needless_move(draft: Template, plan: Template) -> Bool {
+  every first in plan.bookings {
+    every second in plan.bookings {
+      if can_trade(first, second) { trade_is_no_help(draft, plan, first, second) }
+    }
+  }
+}
+
 // Has visits of one type trade times, for as long as that moves fewer bookings. Only the names
 // change places, so the days go just the same.
 fn without_needless_moves(draft: Template, take plan: Template) -> Template {
   claim same_visits(result, old plan) and result.hours == (old plan).hours
+  claim has_no_needless_move(draft, result)
   claim missing_from(draft, result) <= missing_from(draft, old plan)
 
   while after_a_helpful_trade(draft, plan) is some(traded) { plan = traded }
@@ -123,24 +148,58 @@ fn after_a_helpful_trade(draft: Template, plan: Template) -> Template? {
       and missing_from(draft, traded) < missing_from(draft, plan)
   }
 
-  if not plan.has_names() { return none }
-  for trade in trades_back(draft, plan) {
-    traded = plan.changed(trade) else continue
+  claim if result is none {
+    every first in plan.bookings {
+      every second in plan.bookings {
+        if can_trade(first, second) { trade_is_no_help(draft, plan, first, second) }
+      }
+    }
+  } by {
+    only_a_trade_back_helps(draft, plan, first, second)
+  }
+
+  trades = trades_back(draft, plan)
+  for at, (first, second) in trades {
+    invariant every (one, other) in trades[..at] {
+      if can_trade(one, other) {
+        trade_is_no_help(draft, plan, one, other) and trade_is_no_help(draft, plan, other, one)
+      }
+    }
+
+    traded = plan.changed(:swap(copy first, copy second)) else continue
     if count(draft, traded) < count(draft, plan) { return traded }
+    prove if can_trade(first, second) {
+      trade_is_no_help(draft, plan, first, second) and trade_is_no_help(draft, plan, second, first)
+    } by {
+      one_try_settles_a_trade(draft, plan, traded, first, second)
+    }
   }
 
   none
 }
 
-// Returns each swap between visits of one type that would put the first back at its draft time.
-fn trades_back(draft: Template, plan: Template) -> List<Change> {
-  var trades = List<Change>()
+// Returns each two visits of one type whose trade would put the first back at its draft time.
+fn trades_back(draft: Template, plan: Template) -> List<(Booking, Booking)> {
+  claim every (first, second) in result {
+    first != second and plan.bookings.has(first) and plan.bookings.has(second)
+  }
+
+  claim every booked in draft.bookings {
+    every first in plan.bookings {
+      every second in plan.bookings {
+        if brings_back(booked, first, second) { result.has((first, second)) }
+      }
+    }
+  }
+
+  var trades = List<(Booking, Booking)>()
+  if not plan.has_names() { return trades }
   for booked in draft.bookings {
     for first in plan.bookings {
       if first.start == booked.start or not first.is_same_visit(booked) { continue }
       for second in plan.bookings {
         is_in_its_place = second.start == booked.start and second.visit_type == booked.visit_type
-        if is_in_its_place and second.patient != first.patient { trades.push(:swap(first, second)) }
+        if is_in_its_place and second.patient != first.patient { trades.push((first, second)) }
       }
     }
   }

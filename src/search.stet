@@ -45,6 +45,9 @@ pub fn revise(
   // No more bookings are moved than the manager allows.
   claim if max_moves is some(most) { moves.missing_from(draft, result.plan) <= most }
 
+  // Nobody is phoned for nothing.
+  claim moves.has_no_needless_move(draft, result.plan)
+
   // The manager is never handed a new template that breaks the lunch limit.
   claim result.keeps_lunch or result.plan == draft
   claim result.keeps_lunch
@@ -126,7 +129,9 @@ fn Search.try_each(edit self, clinic: Office, days: [Luck], changes: [Change]) -
   proved require @outcomes == score.outcomes(clinic, @plan, days)
   claim @outcomes == score.outcomes(clinic, @plan, days)
   claim same_visits(@plan, old @plan) and @plan.hours == old @plan.hours
-  claim @allowance == old @allowance and (@plan == old @plan or @allowance.has_room_for(@plan))
+  claim @allowance == old @allowance
+    and (@plan == old @plan
+      or (@allowance.has_room_for(@plan) and moves.has_no_needless_move(@allowance.draft, @plan)))
   claim is_no_worse(clinic, old @outcomes, @outcomes)
   claim if not result {
     @plan == old @plan and every change in changes {

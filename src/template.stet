@@ -163,6 +163,15 @@ pub fn Change.distance(self, hours: Hours) -> Int {
 // would leave the grid, or needs a patient to come when they can't.
 pub fn Template.changed(self, change: Change) -> Template? {
   claim if result is some(after) { same_visits(after, self) and after.hours == @hours }
+  claim if change is :swap(first, second)
+      and first != second
+      and @bookings.has(first)
+      and @bookings.has(second)
+      and first.allows(second.start)
+      and second.allows(first.start) {
+    result is some(after) and is_swap(after, self, first, second)
+  }
+
   claim if change is :shift(booking, to) {
     (result is not none) == (@bookings.has(booking) and @hours.is_slot(to) and booking.allows(to))
   }
@@ -192,6 +201,18 @@ pub fn Template.changed(self, change: Change) -> Template? {
 
   put_in_order(edit bookings)
   Template { hours: @hours, bookings }
+}
+
+// Whether the only difference is that these two bookings have traded times.
+pub spec fn is_swap(after: Template, before: Template, first: Booking, second: Booking) -> Bool {
+  every booking: Booking {
+    after.bookings.count(other => other == booking)
+      == before.bookings.count(other => other == booking)
+        - Int(first == booking)
+        + Int(Booking { ..first, start: second.start } == booking)
+        - Int(second == booking)
+        + Int(Booking { ..second, start: first.start } == booking)
+  }
 }
 
 fn can_swap(first: Booking, second: Booking) -> Bool {
