@@ -83,7 +83,7 @@ pub spec fn missing_from(draft: Template, plan: Template) -> Int {
 }
 
 spec fn uncrossed(lines: [Booking], others: [Booking]) -> Int {
-  claim result >= 0
+  claim result >= lines.count(line => not others.has(line))
 
   last = lines.last() else return 0
   is_left = lines.count(line => line == last) > others.count(line => line == last)

@@ -44,6 +44,9 @@ pub fn revise(
 
   // No more bookings are moved than the manager allows.
   claim if max_moves is some(most) { moves.missing_from(draft, result.plan) <= most }
+  claim if max_moves is some(most) {
+    draft.bookings.count(booked => not result.plan.bookings.has(booked)) <= most
+  }
 
   // Nobody is phoned for nothing.
   claim moves.has_no_needless_move(draft, result.plan)
