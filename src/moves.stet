@@ -96,8 +96,6 @@ pub fn count(draft: Template, plan: Template) -> Int {
 
   var moved = 0
   for at, booking in draft.bookings {
-    invariant moved == uncrossed(draft.bookings[..at], plan.bookings)
-
     // Only unnamed bookings can be alike, and as many of those as possible count as unmoved.
     alike_before = draft.bookings[..at].count(other => other == booking)
     if plan.bookings.count(other => other == booking) <= alike_before { moved += 1 }

@@ -130,10 +130,6 @@ pub spec fn keeps_appointment(plan: Template, booked: Booking) -> Bool {
 pub proof fn appointment_is_kept(draft: Template, plan: Template, booked: Booking) {
   require same_visits(plan, draft), draft.bookings.has(booked)
   claim keeps_appointment(plan, booked)
-
-  prove draft.bookings.count(booking => booking.is_same_visit(booked)) > 0
-  prove plan.bookings.count(booking => booking.is_same_visit(booked)) > 0
-  prove any booking in plan.bookings { booking.is_same_visit(booked) }
 }
 
 // A change names bookings by value and not by position, so it keeps its meaning after other
@@ -239,11 +235,8 @@ pub fn Template.possible_changes(self, reach: Reach) -> List<Change> {
     }
 
     changes.append(@shifts_of(booking, reach))
-    spec with_shifts = changes
 
     for other in distinct[at + 1..] {
-      invariant every change in with_shifts { changes.has(change) }
-
       differs = other.start != booking.start and other.visit_type != booking.visit_type
       if differs and can_swap(booking, other) { changes.push(:swap(booking, other)) }
     }

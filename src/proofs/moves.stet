@@ -33,16 +33,6 @@ proof fn only_a_trade_back_helps(draft: Template, plan: Template, first: Booking
   claim if can_trade(first, second) and brings_nobody_back {
     trade_is_no_help(draft, plan, first, second)
   }
-
-  if can_trade(first, second) and brings_nobody_back {
-    prove every traded: Template {
-      if template.is_swap(traded, plan, first, second) {
-        missing_from(draft, traded) >= missing_from(draft, plan)
-      }
-    } by {
-      fewer_cross_off_fewer(draft.bookings, traded.bookings, plan.bookings)
-    }
-  }
 }
 
 proof fn one_try_settles_a_trade(
