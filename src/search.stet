@@ -15,7 +15,10 @@ import ./template { Change, Template, same_visits }
 
 const sample_size = 64
 
-// When moves are scarce, this many of a sample's best changes are ranked again on all of the days.
+// When moves are scarce, a sample's best changes make a shortlist, and the best of those are ranked
+// again on all of the days. Thousands of ways to take back a move can look good, and all break the
+// lunch limit.
+const shortlist_size = 256
 const finalist_count = 32
 
 // A change has to save a minute in this many days. Less is likely chance, and isn't worth a move.
@@ -229,6 +232,7 @@ fn Search.promising_changes(
     @best_first(clinic, chosen.map(at => copy days[at]), chosen.map(at => @outcomes[at]), changes)
   if not @allowance.is_limited() { return promising }
 
+  promising.truncate(shortlist_size)
   others = promising.split_off(min(finalist_count, promising.size))
   @best_first(clinic, days, @outcomes, promising) + others
 }
