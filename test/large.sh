@@ -30,3 +30,10 @@ END
 printf '12:01 long\n23:59 long\n23:59 long\n' > draft
 "$PROGRAM" revise largest draft --seed -9223372036854775808 > out
 grep -q '^The revised template keeps the lunch limit' out
+
+# Every slot counts for a named booking, even one that's only in the last of many ranges.
+ranges=$(for _ in $(seq 10000); do printf '23:59-24:00 '; done)
+printf '12:01 long for Abe fixed\n23:59 long for Ito window %s 12:00-12:01\n23:59 long for Kato\n' "$ranges" > draft
+"$PROGRAM" revise largest draft --days 10 --max-moves 9223372036854775807 --template-only > out
+grep -q '^12:01 long for Abe fixed$' out
+grep -q '^12:01 long for Ito window' out
