@@ -31,7 +31,8 @@
 - If the revision keeps the lunch limit, no shift to a slot in a booking's ranges is left that fits
   `--max-moves`, keeps the limit and saves a tenth of a minute a day.
 - Under `--max-moves`, the change that saves most for each booking that it moves goes first, and a move
-  is taken back if it's found to do more good elsewhere.
+  is taken back if it's found to do more good elsewhere. Taking one back and spending it again counts as
+  one change, kept or rejected, so "Kept" and "Bookings moved" can differ.
 - At one time and type, unnamed bookings go first, then names in code point order. Names change no
   figure in `replay` or `timeline`. Ito and ito are two names. A range's ends run from 00:00 to 24:00.
 - Patients never come early, and are seen however late they come, even in lunch or after closing.

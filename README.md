@@ -31,8 +31,15 @@ You can also save the revision, report on a template without changing it, and fo
     tmp/chairside replay examples/office.txt tmp/revised.txt --days 5000 --seed 2
     tmp/chairside timeline examples/office.txt tmp/revised.txt --day 3
 
+Once patients are booked, each move is a phone call. `--max-moves` allows only so many, and the
+report says how many it made. Five cut the example's wait from 8.1 minutes to 5.0:
+
+    tmp/chairside revise examples/office.txt examples/draft.txt --max-moves 5
+
 The same files, `--days` (1 to 100,000) and `--seed` always give the same output. The search gets
 much slower with more bookings: twice the example's takes most of a minute, which fewer days shorten.
+With names or `--max-moves` it tries every slot, which is slower. The example then takes up to 15
+seconds, and twice its bookings take two minutes with names, or seven with `--max-moves 15`.
 It finds a good template and not always the best, so another seed may find a better one.
 
 The exit code is 1 if no template was found that keeps the lunch limit, 2 for a mistake in the
@@ -41,8 +48,17 @@ command or the files, 3 if the output couldn't be written, and 141 if its pipe w
 ## The two files
 
 Both are UTF-8 text, and `#` starts a comment. A name is one word, in any language. A draft has a
-line such as `09:30 checkup` for each booking, in any order. The office's file has these lines, of
-which the first six are required. [examples/office.txt](examples/office.txt) is a whole one.
+line for each booking, in any order:
+
+| Line | Meaning |
+|-|-|
+| `09:30 checkup` | An unnamed booking, which may go anywhere. |
+| `09:30 checkup for Sato` | A patient, who may go anywhere. A name is used once, and can't be `fixed` or `window`. |
+| `10:00 filling for 伊藤 fixed` | This booking never moves. |
+| `10:30 checkup for Kato window 09:30-11:00 16:00-17:00` | It starts in one of these ranges, ends included, in the draft and the revision alike. |
+
+The office's file has these lines, of which the first six are required.
+[examples/office.txt](examples/office.txt) is a whole one.
 
 | Line | Meaning |
 |-|-|
@@ -85,22 +101,34 @@ Proved of the score:
 Proved of the search:
 - It returns just as many visits of each type as the draft has.
 - Every booking in a template is on the grid, in opening hours and outside lunch.
+- Each named patient is in the revision once, with their own type of visit, at a time that their line
+  allows.
+- No more bookings are moved than `--max-moves` allows. The count that's handed to the report is the
+  number of the draft's lines that are left after crossing off one for each equal line of the revision.
+- No two visits of one type could trade their revised times, within their ranges, and leave fewer moved.
 - It returns a template that keeps the lunch limit on the rehearsed days, or else the draft
   itself. Other days may go worse, so the report also shows days that the search didn't see.
 - If the draft keeps the limit, the revision's score on those days is no worse.
-- If the revision keeps the limit, then no one change on the search's list would also keep it and save
-  a tenth of a minute a day, on those days.
+- If the revision keeps the limit, then no one change on the search's list would also keep it, fit
+  `--max-moves` and save a tenth of a minute a day, on those days. With any name or `--max-moves`, the
+  list has a shift to every slot that a booking's line allows. A change is judged after any trades that
+  spare a call, and it's only tested that those change no figure.
 
 The proofs start from the office and the draft as they were read, and stop before anything is printed.
 They're about the runs that finish, and don't show that the program never crashes or runs forever.
 
 Only tested:
-- Reading the files, including that a visit's tray has the sets that its steps name.
+- Reading the files, including that a visit's tray has the sets that its steps name, and a patient the
+  ranges on their line.
+- That names change nothing in a replayed day, and that the "Was" column agrees with the count of moves.
+- That scarce moves go where they help most. They're spent a change at a time, so the best set of moves
+  can be missed, and so can one that would have met the lunch limit.
 - That nobody waits longer than they have to, who goes first, that a patient keeps one chair between
   steps, when the dentist walks, and that a wait is put down to the right cause. The replay is
   compared with a minute-by-minute model, on invented offices.
-- That the search's list has the shifts, swaps and slides that it should, and that it finds a template
-  that keeps the lunch limit when the draft doesn't. One that always gave up then would meet the proofs.
+- That the search's list has the doubling shifts, swaps and slides that it should, and that it finds a
+  template that keeps the lunch limit when the draft doesn't. One that always gave up then would meet
+  the proofs.
 - The odds of the random draws, and which days `--seed`, `--days` and `--day` choose.
 - The report's averages, everything that's printed, and the exit codes.
 
