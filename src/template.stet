@@ -14,6 +14,14 @@ pub fn Booking.name(self) -> Str {
 }
 
 pub fn Booking.allows(self, time: Int) -> Bool {
+  // Only `fixed` or `window` rules a time out, and never a time that's in a range or at its end.
+  claim result
+    or (@patient is some(patient) and match patient.availability {
+      :any_time => false
+      :fixed(booked) => time != booked
+      :window(ranges) => every range in ranges { time < range.first or time > range.last }
+    })
+
   if @patient is some(patient) { patient.can_come_at(time) } else { true }
 }
 
