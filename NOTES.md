@@ -1,10 +1,10 @@
 # Notes
 
 ## Open questions about the spec
-- **Can a patient be called `fixed` or `window`?** Here they can't. `09:30 checkup for fixed` is
-  refused as a missing name, since reading it as a name would move a booking that was meant to stay.
-- **Does every slot count for a booking with no ranges?** Here it does, once the draft has any name or
-  `--max-moves` is given. So adding either can change the revision, even if it rules nothing out.
+- **What if a round comes while a set is still being sterilized?** The ticket brings a set back at the
+  first round after its last step, but that could break rule 2. So here the set stays for the first
+  round at which it's sterile. With `sterilize 10 restock 60` and opening at 09:00, a set that's used
+  until 09:50 is back at 10:00, and one that's used until 09:51 at 11:00.
 
 ## Rules that must always hold
 1. No person, chair or instrument set serves two visits at once.
@@ -17,6 +17,8 @@
 8. Each named patient appears once in the revision, with their own type of visit, at a time that their
    line allows.
 9. No more bookings are moved than `--max-moves` allows, and the report's count is the true one.
+10. A used set of a kind with `restock` comes back only on one of its rounds.
+11. An office with no `restock` gets the same answers as it did before there were rounds.
 
 ## Other rules
 - The lunch limit is some minutes and a share of days: "on at least 90% of days, the last morning
@@ -24,7 +26,15 @@
 - A draft that breaks the limit is mended first, at any price in waiting and overtime. Nobody is forced
   past lunch: if no allowed change gets any closer, the draft comes back as it was, with exit code 1.
 - The manager weighs waiting against finishing late, with `overtime-weight`.
-- The sterilizer is never full, and each day starts with every set sterile.
+- The sterilizer is never full, and each day starts with every set sterile and on the shelf.
+- A kind with `restock` has its own rounds, counted from opening. They go on through lunch and after
+  closing, need no staff, and bring back any number of sets, which can be used in that same minute.
+- Sterilizing starts when a set's last step ends, and not at a round. A set whose sterilizing ends on
+  the minute of a round makes it. One whose last step ends on that minute misses it, even with
+  `sterilize 0`. Waiting for a round is waiting for a sterile set.
+- No patient is called `fixed` or `window`: `09:30 checkup for fixed` is refused as a missing name.
+- Once the draft has any name or `--max-moves` is given, every slot counts, even for a booking with no
+  ranges. So adding either can change the revision, even if it rules nothing out.
 - A named booking is moved if it's away from its own draft time. Unnamed ones of a type are matched
   among themselves: as many as possible are unmoved, and the rest are paired in order. A swap is two moves.
 - No two visits of one type could trade their revised times, within their ranges, and leave fewer moved.
