@@ -111,8 +111,9 @@ Proved of the search:
 - If the draft keeps the limit, the revision's score on those days is no worse.
 - If the revision keeps the limit, then no one change on the search's list would also keep it, fit
   `--max-moves` and save a tenth of a minute a day, on those days. With any name or `--max-moves`, the
-  list has a shift to every slot that a booking's line allows. A change is judged after any trades that
-  spare a call, and it's only tested that those change no figure.
+  list has a shift to every slot that a booking's line allows. With neither, this is proved of the
+  changed template itself. With either, a change is judged after any trades that spare a call, and it's
+  only tested that those leave the change in place and alter no figure.
 
 The proofs start from the office and the draft as they were read, and stop before anything is printed.
 They're about the runs that finish, and don't show that the program never crashes or runs forever.

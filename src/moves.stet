@@ -37,6 +37,9 @@ pub fn Allowance.apply(self, plan: Template, change: Change) -> Template? {
 
   claim if plan.changed(change) is some(after) and @has_room_for(after) { result is not none }
 
+  // With no names there's nothing to trade, so the change is made just as it is.
+  claim if not plan.has_names() and result is some(after) { plan.changed(change) == after }
+
   after = without_needless_moves(@draft, try plan.changed(change))
   if @max_moves is some(most) and count(@draft, after) > most { return none }
   after
@@ -134,12 +137,19 @@ fn without_needless_moves(draft: Template, take plan: Template) -> Template {
   claim same_visits(result, old plan) and result.hours == (old plan).hours
   claim has_no_needless_move(draft, result)
   claim missing_from(draft, result) <= missing_from(draft, old plan)
+  claim if not (old plan).has_names() { result == old plan }
 
-  while after_a_helpful_trade(draft, plan) is some(traded) { plan = traded }
+  while after_a_helpful_trade(draft, plan) is some(traded) {
+    invariant if not (old plan).has_names() { plan == old plan }
+
+    plan = traded
+  }
+
   plan
 }
 
 fn after_a_helpful_trade(draft: Template, plan: Template) -> Template? {
+  claim if not plan.has_names() { result is none }
   claim if result is some(traded) {
     same_visits(traded, plan)
       and traded.hours == plan.hours
@@ -178,6 +188,7 @@ fn after_a_helpful_trade(draft: Template, plan: Template) -> Template? {
 
 // Returns each two visits of one type whose trade would put the first back at its draft time.
 fn trades_back(draft: Template, plan: Template) -> List<(Booking, Booking)> {
+  claim if not plan.has_names() { result.is_empty() }
   claim every (first, second) in result {
     first != second and plan.bookings.has(first) and plan.bookings.has(second)
   }

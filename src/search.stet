@@ -79,7 +79,22 @@ pub fn revise(
     }
   }
 
-  // With any name or a limit, that covers every slot that a booking's line allows.
+  // With no names and no limit, that holds of the changed template itself, whatever `apply` does.
+  claim if result.keeps_lunch and not draft.has_names() and max_moves is none {
+    every change in result.plan.possible_changes(:doubling_steps) {
+      if result.plan.changed(change) is some(candidate) {
+        not is_clear_gain(
+          clinic,
+          score.outcomes(clinic, result.plan, days),
+          score.outcomes(clinic, candidate, days),
+        )
+      }
+    }
+  } by {
+    template.no_name_appears(draft, result.plan)
+  }
+
+  // With any name or a limit, the list has every slot that a booking's line allows.
   claim if result.keeps_lunch and (draft.has_names() or max_moves is not none) {
     changes = result.plan.possible_changes(allowed.reach())
     every booking in result.plan.bookings { result.plan.has_every_shift(changes, booking) }
@@ -142,6 +157,14 @@ fn Search.try_each(edit self, clinic: Office, days: [Luck], changes: [Change]) -
   claim if not result {
     @plan == old @plan and every change in changes {
       if @allowance.apply(@plan, change) is some(candidate) {
+        not is_clear_gain(clinic, @outcomes, score.outcomes(clinic, candidate, days))
+      }
+    }
+  }
+
+  claim if not result and not @plan.has_names() and not @allowance.is_limited() {
+    every change in changes {
+      if @plan.changed(change) is some(candidate) {
         not is_clear_gain(clinic, @outcomes, score.outcomes(clinic, candidate, days))
       }
     }

@@ -119,6 +119,11 @@ pub spec fn same_visits(a: Template, b: Template) -> Bool {
     }
 }
 
+pub proof fn no_name_appears(draft: Template, plan: Template) {
+  require same_visits(plan, draft)
+  claim if not draft.has_names() { not plan.has_names() }
+}
+
 // Whether the plan does right by the patient, if any, who has this booking in the draft. The code
 // has its own test of when they can come, so that one slip can't change both.
 pub spec fn keeps_appointment(plan: Template, booked: Booking) -> Bool {
