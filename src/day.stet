@@ -8,7 +8,7 @@ part day_rules, proofs/day
 import ./clock { Minutes }
 import ./luck { Luck, PatientLuck }
 import ./office { Office, TraySet, VisitType }
-import ./pool { Borrowing, Loan, Pool }
+import ./pool { Borrowing, Loan, Pool, Rounds }
 import ./template { Template }
 
 // What a patient is waiting for. `set` holds a position in the office's `set_kinds`.
@@ -143,7 +143,10 @@ fn empty_day(clinic: Office) -> Day {
     dentist: Pool.new(1, 0),
     hygienists: Pool.new(clinic.hygienists, 0),
     chairs: Pool.new(clinic.chairs, clinic.turnover),
-    sets: clinic.set_kinds.map(kind => Pool.new(kind.count, kind.sterilizing)),
+    sets: clinic.set_kinds.map(kind => {
+      rounds = kind.restock.map(interval => Rounds { opens: clinic.hours.opens, interval })
+      Pool.new(kind.count, kind.sterilizing, rounds)
+    }),
   }
 }
 

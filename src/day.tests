@@ -57,6 +57,29 @@ test "a patient waits for the chair to be wiped, and then for the set to be ster
   expect day.steps_of(1) == ["09:40-09:50", "09:50-09:55"]
 }
 
+test "a round passes over a set that's still being sterilized" {
+  day = only_day(
+    "chairs 2\nhygienists 0\nset kit count 1 sterilize 10 restock 60\nvisit a\nstep look 55 dentist kit",
+    "09:00 a, 10:00 a",
+  )
+  expect day.waits_of(1) == [(:set(0), "10:00-11:00")]
+}
+
+test "each kind of set has its own rounds" {
+  day = only_day(
+    """
+      chairs 2
+      hygienists 0
+      set mirror count 1 sterilize 0 restock 25
+      set probe count 1 sterilize 0 restock 40
+      visit exam
+        step look 10 dentist mirror probe
+      """,
+    "09:00 exam, 09:10 exam",
+  )
+  expect day.waits_of(1) == [(:set(0), "09:10-09:25"), (:set(1), "09:25-09:40")]
+}
+
 test "a step for both waits until the dentist and a hygienist are free together" {
   day = only_day(
     """

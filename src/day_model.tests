@@ -1,7 +1,7 @@
 // Checks the replay on invented offices, against a slow model and against the rules themselves.
 import ./day { Cause, Day, Treatment }
 import ./luck { Luck, PatientLuck }
-import ./office { Office, VisitType }
+import ./office { Office, SetKind, VisitType }
 import ./pool { Pool }
 import ./samples
 import ./template { Template }
@@ -24,6 +24,20 @@ data ModelStep { called: Int, from: Int, until: Int }
 // Whether the patient has sat down, and it's not yet `extra` minutes after the end of this step.
 fn ModelPatient.holds_through(self, step: Int, extra: Int, now: Int) -> Bool {
   @seated_at is not none and (step >= @steps.size or now < @steps[step].until + extra)
+}
+
+// Whether the patient has a set for this step, or it's being sterilized, or no round has come
+// since.
+fn ModelPatient.has_set_out(self, step: Int, kind: SetKind, opens: Int, now: Int) -> Bool {
+  if @holds_through(step, kind.sterilizing, now) { return true }
+  if @seated_at is none { return false }
+  interval = kind.restock else return false
+  ended = @steps[step].until
+  for round in opens..=now by interval {
+    if round > ended and round >= ended + kind.sterilizing { return false }
+  }
+
+  true
 }
 
 fn ModelPatient.step_at(self, now: Int) -> Int? {
@@ -49,7 +63,7 @@ fn obstacle(clinic: Office, patients: [ModelPatient], patient: ModelPatient, now
     for wanted in patient.visit_type.tray {
       kind = clinic.set_kinds[wanted.kind]
       out = patients.count(other => other.visit_type.tray.any(set => {
-        set.kind == wanted.kind and other.holds_through(set.last_step, kind.sterilizing, now)
+        set.kind == wanted.kind and other.has_set_out(set.last_step, kind, clinic.hours.opens, now)
       }))
 
       if out == kind.count { return :set(wanted.kind) }

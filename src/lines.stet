@@ -60,6 +60,13 @@ pub fn Line.keyword(edit self, keyword: Str) {
   if word != keyword { fail @unexpected(word, "\"{keyword}\"") }
 }
 
+// Takes the next word if it's this one, and returns whether it was.
+pub fn Line.optional_keyword(edit self, keyword: Str) -> Bool {
+  is_next = @words.first() is some(word) and word == keyword
+  if is_next { _ = @words.pop_front() }
+  is_next
+}
+
 pub fn Line.finish(self) {
   if @words.first() is some(word) { fail @unexpected(word, "the end of the line") }
 }

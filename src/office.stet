@@ -29,8 +29,11 @@ pub data Office {
 // starting.
 pub data LunchLimit { minutes: Minutes, share: Percent }
 
-// A kind of instrument set.
-pub data SetKind { name: Text, count: Count, sterilizing: Minutes }
+// A kind of instrument set. With no `restock`, a set is back as soon as it's sterile.
+pub data SetKind { name: Text, count: Count, sterilizing: Minutes, restock: RoundInterval? = none }
+
+// The minutes from one of the assistant's rounds to the next.
+pub type RoundInterval = Int where 1 <= it <= clock.minutes_per_day
 
 pub data VisitType {
   name: Text,

@@ -76,7 +76,9 @@ fn Reader.read_set(edit self, edit line: Line) {
   line.keyword("count")
   count = line.whole_number(1, office.max_count)
   line.keyword("sterilize")
-  @set_kinds.push(SetKind { name, count, sterilizing: line.minutes() })
+  var kind = SetKind { name, count, sterilizing: line.minutes() }
+  if line.optional_keyword("restock") { kind.restock = line.whole_number(1, clock.minutes_per_day) }
+  @set_kinds.push(kind)
 }
 
 // Reads a line that adds to the latest type of visit.

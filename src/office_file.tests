@@ -118,3 +118,19 @@ test "a kind of set can't be given twice, with two counts or sterilizing times" 
   expect complaint(settings + "set kit count 1 sterilize 5\nset kit count 1 sterilize 50")
     == `8: "set kit" is given twice`
 }
+
+test "a set line may end with the minutes between its rounds" {
+  minutes = each(1, 60, 1440)
+  expect parse(settings + "set restock count 1 sterilize 5 restock {minutes}").set_kinds
+    == [SetKind { name: "restock", count: 1, sterilizing: 5, restock: minutes }]
+}
+
+test "restock takes one whole number from 1 to 1,440" {
+  line = settings + "set kit count 1 sterilize 5"
+  word = each("0", "1441", "-60", "7.5", "hourly")
+  expect complaint("{line} restock {word}")
+    == "7: expected a whole number from 1 to 1440, but found \"{word}\""
+  expect complaint("{line} restock 60 restock 30")
+    == `7: expected the end of the line, but found "restock"`
+  expect complaint("{line} 60") == `7: expected the end of the line, but found "60"`
+}

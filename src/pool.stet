@@ -1,12 +1,17 @@
 // Things that serve one visit at a time: the dentist, the hygienists, the chairs, or the sets of
 // one kind. A pool is the only record of who has what, so the day's replay can't double-book
 // anything.
+import ./clock { TimeOfDay }
+import ./office { RoundInterval }
+
+// The assistant's rounds, which are counted from opening and never stop.
+pub data Rounds { opens: TimeOfDay, interval: RoundInterval }
 
 // A unit's finished service to a visit, from one minute up to another.
 pub data Loan { unit: Size, visit: Size, from: Int, until: Int }
 
 // With a holder, the unit has served that visit `since` then. With none, it's ready from `since`,
-// which is in the future while it's being cleaned.
+// which is in the future while it's being cleaned or is waiting for a round.
 pub data Unit { holder: Size?, since: Int }
 
 pub spec fn is_available(unit: Unit, now: Int) -> Bool { unit.holder is none and unit.since <= now }
@@ -15,7 +20,8 @@ pub spec fn is_available(unit: Unit, now: Int) -> Bool { unit.holder is none and
 pub spec data Borrowing { loans: [Loan], held: [Unit] }
 
 pub type Pool {
-  pub readonly cleaning: Size,  // the minutes of sterilizing or wiping that follow each loan
+  pub readonly cleaning: Size,   // the minutes of sterilizing or wiping that follow each loan
+  pub readonly rounds: Rounds?,  // if there are any, only they bring a used unit back
   pub readonly units: List<Unit>,
   pub readonly loans: List<Loan>,
 }
@@ -80,11 +86,11 @@ pub spec fn Pool.took_back(self, visit: Size, now: Int, before: Pool) -> Bool {
     }
 }
 
-pub fn Pool.new(count: Size, cleaning: Size) -> Pool {
+pub fn Pool.new(count: Size, cleaning: Size, rounds: Rounds? = none) -> Pool {
   claim result.cleaning == cleaning and result.units.size == count and result.loans.is_empty()
   claim every visit: Size { result.borrowing(visit) == Borrowing { loans: [], held: [] } }
 
-  Pool { cleaning, units: List.filled(count, Unit { holder: none, since: 0 }), loans: [] }
+  Pool { cleaning, rounds, units: List.filled(count, Unit { holder: none, since: 0 }), loans: [] }
 }
 
 fn Pool.first_ready(self, now: Int) -> Size? {
@@ -132,7 +138,15 @@ pub fn Pool.take_back(edit self, visit: Size, now: Int) {
   if now < from { panic("time only moves forward") }
 
   @loans.push(Loan { unit, visit, from, until: now })
-  @units[unit] = Unit { holder: none, since: now + @cleaning }
+  @units[unit] = Unit { holder: none, since: @back_at(now) }
+}
+
+// Returns when a unit that's used until this time can be lent again. It misses a round in that very
+// minute, and any that comes before it's clean.
+fn Pool.back_at(self, used_until: Int) -> Int {
+  clean = used_until + @cleaning
+  rounds = @rounds else return clean
+  rounds.opens + (max(clean, used_until + 1) - rounds.opens).round_up(rounds.interval)
 }
 
 // Returns when the first of the units that nobody has is ready, or none if all are in use.
@@ -169,4 +183,20 @@ test "a set can't be lent while it's in use or being sterilized" {
     Loan { unit: 1, visit: 8, from: 545, until: 550 },
     Loan { unit: 0, visit: 7, from: 540, until: 560 },
   ]
+}
+
+test "a set is back on the first round that's after its use and finds it sterile" {
+  (sterilizing, used_until, back) = each(
+    (10, 560, 595),
+    (10, 585, 595),
+    (10, 586, 640),
+    (0, 594, 595),
+    (0, 595, 640),
+    (100, 560, 685),
+    (10, 1440, 1450),
+  )
+  var sets = Pool.new(1, sterilizing, Rounds { opens: 550, interval: 45 })
+  expect sets.lend(7, 550) == 0
+  sets.take_back(7, used_until)
+  expect not sets.has_ready(back - 1) and sets.has_ready(back)
 }

@@ -47,7 +47,8 @@ pub fn invented(seed: Int) -> (Office, Template) {
   var text = "chairs {rng.between(1, 4)}\nhygienists {rng.between(1, 3)}\n"
   text.add("walk {rng.below(3)}\nturnover {rng.below(4)}\novertime-weight {rng.below(6)}\n")
   for kind in 0..3 {
-    text.add("set s{kind} count {rng.between(1, 4)} sterilize {rng.below(4) * 7}\n")
+    text.add("set s{kind} count {rng.between(1, 4)} sterilize {rng.below(4) * 7}")
+    text.add(if rng.chance(0.3) { " restock {rng.between(1, 45)}\n" } else { "\n" })
   }
 
   for visit in 0..3 { text.add("visit v{visit}\n" + invented_visit(edit rng)) }
