@@ -57,7 +57,8 @@ type Replay { day: Day, walk: Minutes, now: Int = 0, dentist_chair: Size? = none
 
 // `luck` has to be drawn for a template with the same visits.
 pub fn replay(clinic: Office, plan: Template, luck: Luck) -> Day {
-  // A pool never double-books or cuts cleaning short, and these have the office's own numbers.
+  // A pool never double-books, cuts cleaning short or brings a set back between rounds, and these
+  // have the office's own numbers.
   claim result.has_pools_of(clinic)
 
   // Everyone who comes gets every step, with the chair, staff and sets that it needs, and spends
@@ -66,7 +67,8 @@ pub fn replay(clinic: Office, plan: Template, luck: Luck) -> Day {
     result.history(visit).is_whole(appointment(clinic, plan, luck, visit))
   }
 
-  // No minute needs more dentists, hygienists, chairs or sterile sets than the office has.
+  // No minute needs more dentists, hygienists, chairs or sets than the office has. A used set is
+  // out until it's sterile, and until a round has brought it back if its kind has rounds.
   claim every resource: Resource {
     every minute: Int {
       result.demand(clinic, plan, resource, minute) <= supply(clinic, resource).0

@@ -17,13 +17,22 @@ pub spec fn appointment(clinic: Office, plan: Template, luck: Luck, visit: Size)
   }
 }
 
-// Whether there's one dentist, and the other counts and cleaning times are the office's own.
+// Whether there's one dentist, and the other counts, cleaning times and rounds are the office's
+// own.
 pub spec fn Day.has_pools_of(self, clinic: Office) -> Bool {
-  @dentist.has_terms(1, 0)
-    and @hygienists.has_terms(clinic.hygienists, 0)
-    and @chairs.has_terms(clinic.chairs, clinic.turnover)
+  @dentist.has_terms(1, 0, none)
+    and @hygienists.has_terms(clinic.hygienists, 0, none)
+    and @chairs.has_terms(clinic.chairs, clinic.turnover, none)
     and @sets.size == clinic.set_kinds.size
-    and every at, kind in clinic.set_kinds { @sets[at].has_terms(kind.count, kind.sterilizing) }
+    and every at, kind in clinic.set_kinds {
+      rounds: Rounds? = if kind.restock is some(interval) {
+        Rounds { opens: clinic.hours.opens, interval }
+      } else {
+        none
+      }
+
+      @sets[at].has_terms(kind.count, kind.sterilizing, rounds)
+    }
 }
 
 // One visit's part of a day.
@@ -155,7 +164,21 @@ pub spec fn needs(visit_type: VisitType, step: Size, resource: Resource) -> Bool
   }
 }
 
-// Whether, in this minute, the visit is using one of these, or one that it used is being cleaned.
+// Whether this is a set with `restock`, and no round up to this minute has come after the step's
+// end and found it sterile.
+pub spec fn awaits_round(clinic: Office, resource: Resource, ended: Int, minute: Int) -> Bool {
+  :set(at) = resource else return false
+  kind = clinic.set_kinds.get(at) else return false
+  interval = kind.restock else return false
+  every round: Int {
+    if (round - clinic.hours.opens) % interval == 0 and round <= minute {
+      round <= ended or round < ended + kind.sterilizing
+    }
+  }
+}
+
+// Whether, in this minute, the visit is using one of these, or one that it used is being cleaned or
+// is waiting for a round.
 pub spec fn Day.ties_up(
   self,
   clinic: Office,
@@ -170,7 +193,9 @@ pub spec fn Day.ties_up(
   any treatment in @treatments {
     treatment.visit == visit
       and needs(visit_type, treatment.step, resource)
-      and treatment.from <= minute < treatment.until + cleaning
+      and treatment.from <= minute
+      and (minute < treatment.until + cleaning
+        or awaits_round(clinic, resource, treatment.until, minute))
   }
 }
 

@@ -7,6 +7,17 @@ import ./office { RoundInterval }
 // The assistant's rounds, which are counted from opening and never stop.
 pub data Rounds { opens: TimeOfDay, interval: RoundInterval }
 
+pub spec fn Rounds.has(self, time: Int) -> Bool { (time - @opens) % @interval == 0 }
+
+// Whether a unit is back by `time`: it's clean, and if there are rounds, one has come after its use
+// and found it clean.
+pub spec fn is_back(cleaning: Int, rounds: Rounds?, used_until: Int, time: Int) -> Bool {
+  schedule = rounds else return used_until + cleaning <= time
+  any round: Int {
+    schedule.has(round) and used_until < round and used_until + cleaning <= round <= time
+  }
+}
+
 // A unit's finished service to a visit, from one minute up to another.
 pub data Loan { unit: Size, visit: Size, from: Int, until: Int }
 
@@ -36,6 +47,23 @@ pub type Pool {
   }
   // The same goes for a loan that's still running, or is yet to start.
   claim every loan in @loans { loan.until + @cleaning <= @units[loan.unit].since }
+  // Nor is a unit lent again until any round that it needs has brought it back.
+  claim every later in 0..@loans.size {
+    every earlier in 0..later {
+      if @loans[earlier].unit == @loans[later].unit {
+        is_back(@cleaning, @rounds, @loans[earlier].until, @loans[later].from)
+      }
+    }
+  }
+  claim every loan in @loans {
+    is_back(@cleaning, @rounds, loan.until, @units[loan.unit].since)
+  }
+  // If there are rounds, a used unit comes back only on one of them.
+  claim every loan in @loans {
+    if @rounds is some(rounds) and @units[loan.unit].holder is none {
+      rounds.has(@units[loan.unit].since)
+    }
+  }
 
 pub spec fn Pool.borrowing(self, visit: Size) -> Borrowing {
   Borrowing {
@@ -44,18 +72,18 @@ pub spec fn Pool.borrowing(self, visit: Size) -> Borrowing {
   }
 }
 
-pub spec fn Pool.has_terms(self, count: Int, cleaning: Int) -> Bool {
-  @units.size == count and @cleaning == cleaning
+pub spec fn Pool.has_terms(self, count: Int, cleaning: Int, rounds: Rounds?) -> Bool {
+  @units.size == count and @cleaning == cleaning and @rounds == rounds
 }
 
-// Whether no cleaning starts later than this time.
+// Whether there are no rounds to wait for, and no cleaning starts later than this time.
 pub spec fn Pool.is_up_to(self, now: Int) -> Bool {
-  every unit in @units { unit.since <= now + @cleaning }
+  @rounds is none and every unit in @units { unit.since <= now + @cleaning }
 }
 
-// Whether the pool has kept its size and its cleaning time, and changed for no other visit.
+// Whether the pool has kept its size, cleaning time and rounds, and changed for no other visit.
 pub spec fn Pool.changed_only_for(self, visit: Size, before: Pool) -> Bool {
-  @has_terms(before.units.size, before.cleaning) and every other: Size {
+  @has_terms(before.units.size, before.cleaning, before.rounds) and every other: Size {
     other == visit or @borrowing(other) == before.borrowing(other)
   }
 }
@@ -87,7 +115,7 @@ pub spec fn Pool.took_back(self, visit: Size, now: Int, before: Pool) -> Bool {
 }
 
 pub fn Pool.new(count: Size, cleaning: Size, rounds: Rounds? = none) -> Pool {
-  claim result.cleaning == cleaning and result.units.size == count and result.loans.is_empty()
+  claim result.has_terms(count, cleaning, rounds) and result.loans.is_empty()
   claim every visit: Size { result.borrowing(visit) == Borrowing { loans: [], held: [] } }
 
   Pool { cleaning, rounds, units: List.filled(count, Unit { holder: none, since: 0 }), loans: [] }
@@ -105,7 +133,7 @@ pub fn Pool.has_ready(self, now: Int) -> Bool {
 
 // Gives the visit the first unit that's ready, and returns its number, or none if none is ready.
 pub fn Pool.lend(edit self, visit: Size, now: Int) -> Size? {
-  claim @loans == old @loans and @cleaning == old @cleaning
+  claim @loans == old @loans and @cleaning == old @cleaning and @rounds == old @rounds
   claim if result is some(unit) {
     // Nothing is taken from another visit, or out of the sterilizer.
     unit < @units.size
@@ -127,9 +155,14 @@ pub fn Pool.unit_of(self, visit: Size) -> Size? { @units.find_where(unit => unit
 // Takes back the unit that the visit has, and starts cleaning it.
 pub fn Pool.take_back(edit self, visit: Size, now: Int) {
   // The whole loan is recorded.
-  claim @cleaning == old @cleaning
+  claim @cleaning == old @cleaning and @rounds == old @rounds
   claim (old self).unit_of(visit) is some(unit)
     and @loans == old @loans + [Loan { unit, visit, from: (old @units)[unit].since, until: now }]
+
+  // The unit is ready from the very minute that it's back, and no sooner or later.
+  claim (old self).unit_of(visit) is some(unit) and every time: Int {
+    is_available(@units[unit], time) == is_back(@cleaning, @rounds, now, time)
+  }
 
   claim @took_back(visit, now, old self)
 
@@ -137,13 +170,20 @@ pub fn Pool.take_back(edit self, visit: Size, now: Int) {
   from = @units[unit].since
   if now < from { panic("time only moves forward") }
 
+  back = @back_at(now)
   @loans.push(Loan { unit, visit, from, until: now })
-  @units[unit] = Unit { holder: none, since: @back_at(now) }
+  @units[unit] = Unit { holder: none, since: back }
 }
 
 // Returns when a unit that's used until this time can be lent again. It misses a round in that very
 // minute, and any that comes before it's clean.
 fn Pool.back_at(self, used_until: Int) -> Int {
+  claim if @rounds is some(rounds) { rounds.has(result) } else { result == used_until + @cleaning }
+  claim result >= used_until + @cleaning
+  claim every time: Int {
+    (result <= time) == is_back(@cleaning, @rounds, used_until, time)
+  }
+
   clean = used_until + @cleaning
   rounds = @rounds else return clean
   rounds.opens + (max(clean, used_until + 1) - rounds.opens).round_up(rounds.interval)

@@ -271,11 +271,13 @@ proof fn after_giving_back(lender: Pool, before: Pool, visit: Size, now: Int, st
   }
 }
 
-// The loan that has a unit serving the visit in this minute, or being cleaned after it.
+// The loan that has a unit serving the visit in this minute, or not yet back after it.
 spec fn loan_at(lender: Pool, visit: Int, minute: Int) -> Loan? {
-  lender.loans.first_where(
-    loan => loan.visit == visit and loan.from <= minute < loan.until + lender.cleaning
-  )
+  lender.loans.first_where(loan => {
+    loan.visit == visit
+      and loan.from <= minute
+      and not pool.is_back(lender.cleaning, lender.rounds, loan.until, minute)
+  })
 }
 
 // Different visits have different units, so there can't be more of them than there are units.
@@ -311,6 +313,15 @@ proof fn what_is_tied_up_is_on_loan(
   require day.has_pools_of(roster.clinic), day.history(visit).is_whole(roster.get(visit))
   require day.ties_up(roster.clinic, roster.plan, visit, resource, minute)
   claim day.pool_of(resource) is some(lender) and loan_at(lender, visit, minute) is not none
+
+  // What the pool has back is back by the office's file too, so the loan is still out.
+  prove day.pool_of(resource) is some(lender) and every ended: Int {
+    if pool.is_back(lender.cleaning, lender.rounds, ended, minute) {
+      ended + supply(roster.clinic, resource).1 <= minute and every earlier: Int {
+        if earlier <= ended { not awaits_round(roster.clinic, resource, earlier, minute) }
+      }
+    }
+  }
 }
 
 proof fn demand_is_met(roster: Roster, day: Day, resource: Resource, minute: Int) {
