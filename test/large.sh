@@ -37,3 +37,14 @@ printf '12:01 long for Abe fixed\n23:59 long for Ito window %s 12:00-12:01\n23:5
 "$PROGRAM" revise largest draft --days 10 --max-moves 9223372036854775807 --template-only > out
 grep -q '^12:01 long for Abe fixed$' out
 grep -q '^12:01 long for Ito window' out
+
+# With the rarest rounds and the longest sterilizing, the one set is back every 48 hours.
+sed 's/count 1000 sterilize 1440/count 1 sterilize 1440 restock 1440/; /^walk/d; /late/d' largest > rounds
+for _ in $(seq 2000); do echo '00:00 long'; done > draft
+"$PROGRAM" timeline rounds draft > out
+grep -q "^  00:00-$((1999 * 48)):00  waits for a sterile kit set$" out
+
+# A round every minute brings each of the example's sets back just as it's sterile.
+sed 's/^set .*/& restock 1/' "$examples/office.txt" > rounds
+"$PROGRAM" replay rounds "$examples/draft.txt" --days 100000 > out
+"$PROGRAM" replay "$examples/office.txt" "$examples/draft.txt" --days 100000 | cmp - out
