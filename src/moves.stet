@@ -139,12 +139,7 @@ fn without_needless_moves(draft: Template, take plan: Template) -> Template {
   claim missing_from(draft, result) <= missing_from(draft, old plan)
   claim if not (old plan).has_names() { result == old plan }
 
-  while after_a_helpful_trade(draft, plan) is some(traded) {
-    invariant if not (old plan).has_names() { plan == old plan }
-
-    plan = traded
-  }
-
+  while after_a_helpful_trade(draft, plan) is some(traded) { plan = traded }
   plan
 }
 
