@@ -72,6 +72,7 @@ The office's file has these lines, of which the first six are required.
 | `turnover 3` | The minutes that a chair is out of use after a visit. It's 0 if left out. |
 | `overtime-weight 3` | A minute of overtime or lunch overrun is as bad as 3 of one patient's waiting. It's 3 if left out. |
 | `set basic count 7 sterilize 40` | There are 7 such sets, and each is back 40 minutes after use. Put it above the steps that name it. |
+| `set basic count 7 sterilize 10 restock 60` | An assistant restocks this kind every 60 minutes (1 to 1,440), counted from opening. A used set is back at the first round after its last step ends, or the first that finds it sterile if that's later. |
 | `visit checkup` | Begins a type of visit, which the next three describe. |
 | `missed 8%` | The share of patients who don't come. |
 | `late 25% 1-5-15` | The share of the rest who are late, and by how long. |
@@ -87,7 +88,10 @@ has the exact terms):
 - Each step is done with a chair, the staff that it calls for, and the sets on its visit's tray.
 - No dentist, hygienist, chair or set serves two visits at once, and none is used again before its
   sterilizing or wiping time is up. There's one dentist, and the other counts and times are the office's.
-- So in no minute do the steps under way, with the cleaning after them, need more than the office has.
+- A used set of a kind with `restock` comes back only on one of its rounds: the first that's after it
+  was given back and finds it sterile. With no `restock`, it's back the minute that it's sterile.
+- So in no minute do the steps under way, with the cleaning and any wait for a round after them, need
+  more than the office has.
 - Every patient who comes gets every step once, in order and at its full length. Nobody is left
   waiting when the day ends, and a missed visit uses nothing.
 - Each minute from a patient's arrival until they leave is in exactly one step or one wait.
@@ -121,6 +125,8 @@ They're about the runs that finish, and don't show that the program never crashe
 Only tested:
 - Reading the files, including that a visit's tray has the sets that its steps name, and a patient the
   ranges on their line.
+- That a set is given back as soon as its last step ends, and no later. That an office with no
+  `restock` gets the answers that it did before there were rounds.
 - That names change nothing in a replayed day, and that the "Was" column agrees with the count of moves.
 - That scarce moves go where they help most. They're spent a change at a time, so the best set of moves
   can be missed, and so can one that would have met the lunch limit.
