@@ -85,11 +85,12 @@ A length is whole minutes, either fixed (`5`) or shortest-usual-longest (`15-20-
 
 Proved of every replayed day, for any office, template and luck ([src/day_rules.stet](src/day_rules.stet)
 has the exact terms):
-- Each step is done with a chair, the staff that it calls for, and the sets on its visit's tray.
+- Each step is done with a chair, and the staff and sets that it calls for.
 - No dentist, hygienist, chair or set serves two visits at once, and none is used again before its
   sterilizing or wiping time is up. There's one dentist, and the other counts and times are the office's.
-- A used set of a kind with `restock` comes back only on one of its rounds: the first that's after it
-  was given back and finds it sterile. With no `restock`, it's back the minute that it's sterile.
+- A used set of a kind with `restock` comes back only on one of its rounds. When it's sent to be
+  sterilized, it's due back on the first later round that finds it sterile. With no `restock`, it's due
+  back the minute that it's sterile.
 - So in no minute do the steps under way, with the cleaning and any wait for a round after them, need
   more than the office has.
 - Every patient who comes gets every step once, in order and at its full length. Nobody is left
@@ -97,8 +98,9 @@ has the exact terms):
 - Each minute from a patient's arrival until they leave is in exactly one step or one wait.
 
 Proved of the score:
-- A day's lunch overrun is exactly how far into lunch the last morning patient leaves, where that's
-  anyone booked before lunch, however late they come. Its overtime is the same for everyone and closing.
+- A day's lunch overrun is exactly how far into lunch the last morning patient leaves. A morning
+  patient is anyone booked before lunch, however late they come.
+- A day's overtime is exactly how long after closing the last patient leaves.
 - A template's score is all of its waiting, plus its overrun and overtime times `overtime-weight`.
 - The lunch limit counts as kept exactly when no more days run over it than its share allows.
 
@@ -107,38 +109,42 @@ Proved of the search:
 - Every booking in a template is on the grid, in opening hours and outside lunch.
 - Each named patient is in the revision once, with their own type of visit, at a time that their line
   allows.
-- No more bookings are moved than `--max-moves` allows. The count that's handed to the report is the
-  number of the draft's lines that are left after crossing off one for each equal line of the revision.
+- No more bookings are moved than `--max-moves` allows. To count the moves, cross off each line of the
+  draft that has its own equal line in the revision: the lines that are left were moved.
 - No two visits of one type could trade their revised times, within their ranges, and leave fewer moved.
 - It returns a template that keeps the lunch limit on the rehearsed days, or else the draft
   itself. Other days may go worse, so the report also shows days that the search didn't see.
-- If the draft keeps the limit, the revision's score on those days is no worse.
-- If the revision keeps the limit, then no one change on the search's list would also keep it, fit
-  `--max-moves` and save a tenth of a minute a day, on those days. With any name or `--max-moves`, the
-  list has a shift to every slot that a booking's line allows. With neither, this is proved of the
-  changed template itself. With either, a change is judged after any trades that spare a call, and it's
-  only tested that those leave the change in place and alter no figure.
+- If the draft keeps the limit, the revision's score on those days is no worse. If it doesn't, meeting
+  the limit comes first, and the score may get worse.
+- If the revision keeps the limit, no single change on the search's list is left that would keep it
+  too, fit `--max-moves` and save a tenth of a minute a day, on those days. That a change does what it
+  should is only tested, as below.
+- With any name or `--max-moves`, that list has a shift to every slot that a booking's line allows.
 
-The proofs start from the office and the draft as they were read, and stop before anything is printed.
-They're about the runs that finish, and don't show that the program never crashes or runs forever.
+The proofs start from the office, the draft and the options as they were read, and stop before anything
+is printed. They're about the runs that finish, and don't show that the program never crashes or runs
+forever.
 
 Only tested:
-- Reading the files, including that a visit's tray has the sets that its steps name, and a patient the
-  ranges on their line.
-- That a set is given back as soon as its last step ends, and no later. That an office with no
-  `restock` gets the answers that it did before there were rounds.
+- Reading the files, including which sets each step needs, and the ranges on a patient's line.
+- That a set is sent to be sterilized as soon as its last step ends, and no later. That an office with
+  no `restock` gets the answers that it did before there were rounds.
 - That names change nothing in a replayed day, and that the "Was" column agrees with the count of moves.
 - That scarce moves go where they help most. They're spent a change at a time, so the best set of moves
   can be missed, and so can one that would have met the lunch limit.
 - That nobody waits longer than they have to, who goes first, that a patient keeps one chair between
   steps, when the dentist walks, and that a wait is put down to the right cause. The replay is
   compared with a minute-by-minute model, on invented offices.
-- That the search's list has the doubling shifts, swaps and slides that it should, and that it finds a
-  template that keeps the lunch limit when the draft doesn't. One that always gave up then would meet
-  the proofs.
+- That the search's list has the other changes that it should: shifts of 1, 2, 4 or more slots, swaps,
+  and slides, which move a run of bookings by one slot.
+- That a shift or a slide puts its bookings at the times that it should. One that moved nothing would
+  meet the proofs. With names or `--max-moves`, also that trading times to spare a call leaves the
+  change in place, and alters no figure.
+- That the search finds a template that keeps the lunch limit when the draft doesn't. One that always
+  gave up would meet the proofs. It can miss one that takes two changes, if neither helps alone.
 - The odds of the random draws, and which days `--seed`, `--days` and `--day` choose.
 - The report's averages, everything that's printed, and the exit codes.
 
 Checked on every run: that the office as it was read has at least one of everything that its visits
-need, and no kind of set twice on a tray. The replay's proofs rely on that. The replay also stops if it
-would lend what isn't ready, take back what a visit doesn't have, or turn the clock back on a loan.
+need, and no visit takes two sets of a kind. The replay's proofs rely on that. The replay also stops if
+it would hand out what isn't ready, take back what a visit doesn't have, or end a use before it began.
