@@ -824,3 +824,33 @@ test "restock with 0 or no minutes is refused, with its file and line" with scen
       == refusal("office:7: expected a whole number from 1 to 1440, but {problem}")
   })
 }
+
+// One chair and 50-minute exams.
+const one_chair_office = """
+  hours 09:00-15:00
+  lunch 12:00-13:00
+  lunch-limit 0 100%
+  grid 30
+  chairs 1
+  hygienists 0
+  visit exam
+    step look 50 dentist
+
+  """
+
+test "a # that's joined to a patient's name is refused, with its file and line" with scenarios {
+  with_office(one_chair_office, "09:00 exam for Ito fixed\n09:00 exam for Sato#2 fixed\n", () => {
+    expect run_command("revise office draft --days 10 --template-only")
+      == refusal(`draft:2: "Sato#2" has a # in it, but a comment needs a space before it`)
+  })
+}
+
+test "a full-width # that's joined to a set's name is refused too" with scenarios {
+  sets = "set basic count 1 sterilize 10\nset scaler count 1 sterilize 10\n"
+  office =
+    one_chair_office.replace("visit", sets + "visit").replace("dentist", "dentist basic＃2 scaler")
+  with_office(office, "09:00 exam\n", () => {
+    expect run_command("replay office draft --days 10")
+      == refusal(`office:10: "basic＃2" has a # in it, but a comment needs a space before it`)
+  })
+}
