@@ -68,3 +68,42 @@ test "every line that's written is read, whatever ends it" (written: List<Writte
   expect split(text).map(line => (line.number, line.words.map(word => "{word}").join(" ")))
     == wanted
 }
+
+table NumberSign | typed: Str {
+  ordinary       | "#"
+  full_width     | "＃"
+  small          | "﹟"
+}
+
+table Gap     | typed: Str {
+  space       | " "
+  tab         | "\t"
+  no_break    | "\u{a0}"
+  ideographic | "\u{3000}"
+}
+
+// A word such as "a", "#a" or "a#a", and the white space after it.
+data WrittenWord { leading: NumberSign?, joined: NumberSign?, has_tail: Bool, gap: Gap }
+
+fn WrittenWord.tail(self) -> Str {
+  if @has_tail { "2" } else { "" }
+}
+
+test "each word before a comment is read whole, or else its line is refused" (
+  indent: Gap?,
+  written: List<WrittenWord>,
+) {
+  var text = "first\n{indent?.typed else ""}"
+  for word in written {
+    text.add("{word.leading?.typed else ""}a{word.joined?.typed else ""}{word.tail()}")
+    text.add(word.gap.typed)
+  }
+
+  before_comment = written[..written.find_where(word => word.leading is not none) else written.size]
+  if before_comment.any(word => word.joined is not none) {
+    expect split(text) fails Mistake { line: 2, .. }
+  } else {
+    expect split(text)[1..].flat_map(line => line.words.map(word => "{word}"))
+      == before_comment.map(word => "a{word.tail()}")
+  }
+}
