@@ -18,7 +18,8 @@
    line allows.
 9. No more bookings are moved than `--max-moves` allows, and the report's count is the true one.
 10. A used set of a kind with `restock` comes back only on one of its rounds.
-11. An office with no `restock` gets the same answers as it did before there were rounds.
+11. An office with no `restock` gets the same answers as it did before there were rounds, except
+    where another rule, here or in README.md, calls for a different one.
 
 ## Other rules
 - The lunch limit is some minutes and a share of days: "on at least 90% of days, the last morning

@@ -47,8 +47,11 @@ command or the files, 3 if the output couldn't be written, and 141 if its pipe w
 
 ## The two files
 
-Both are UTF-8 text, and `#` starts a comment. A name is one word, in any language. A draft has a
-line for each booking, in any order:
+Both are UTF-8 text. A `#` of any width starts a comment at the start of a line or after white space,
+and one that's joined to the word before it is refused. So `Sato#2 fixed` is a mistake, but
+`Sato #2 fixed` is Sato and a comment: that patient isn't fixed.
+
+A name is one word, in any language. A draft has a line for each booking, in any order:
 
 | Line | Meaning |
 |-|-|

@@ -13,17 +13,22 @@ pub type Line { number: Int, words: Deque<Text> }
 // Returns the lines that have any words, without their comments. Full-width digits, signs and
 // spaces, which a Japanese keyboard often types, are read as the ordinary ones.
 pub fn split(text: Str) -> List<Line> {
-  plain = with_plain_line_ends(unicode.nfkc(text.trim_prefix("\u{feff}")))
+  plain = with_plain_line_ends(text.trim_prefix("\u{feff}"))
   var lines = List<Line>()
   for index, whole_line in plain.lines() {
-    (content, _) = whole_line.cut('#')
     var line = Line { number: index + 1, words: Deque() }
-    for word in unicode.words(content) {
+    for typed in unicode.words(whole_line) {
+      word = unicode.nfkc(typed)
+      if word.starts_with("#") { break }
       if word.char_list().any(c => c.is_unsafe_to_print()) {
         fail line.mistake("the line has a control character")
       }
 
-      line.words.push_back(word)
+      if word.has('#') {
+        fail line.mistake("\"{typed}\" has a # in it, but a comment needs a space before it")
+      }
+
+      for piece in unicode.words(word) { line.words.push_back(piece) }
     }
 
     if line.has_more() { lines.push(line) }

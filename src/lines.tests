@@ -60,7 +60,7 @@ test "every line that's written is read, whatever ends it" (written: List<Writte
   var text = "", wanted = List<(Int, Text)>()
   for index, line in written {
     text.add(if line.has_words { "booking {index}" } else { " " })
-    if line.has_comment { text.add("# a note") }
+    if line.has_comment { text.add(" # a note") }
     text.add(line.end.text)
     if line.has_words { wanted.push((index + 1, "booking {index}")) }
   }
