@@ -854,3 +854,31 @@ test "a full-width # that's joined to a set's name is refused too" with scenario
       == refusal(`office:10: "basic＃2" has a # in it, but a comment needs a space before it`)
   })
 }
+
+test "a saved template spells each patient as the draft did" with scenarios {
+  office = one_chair_office.replace("look 50", "N₂O ５０")
+  draft = """
+    #book#2
+    ０９：００　exam for \u{fa19}田 ｆｉｘｅｄ　＃電話#2
+    10:00 exam for ｻﾄｳ② #2 fixed
+    """
+  with_office(office, draft, () => {
+    expect run_command("revise office draft --days 10 --template-only")
+      == CommandResult { stdout: "09:00 exam for \u{fa19}田 fixed\n10:00 exam for ｻﾄｳ②\n" }
+  })
+}
+
+test "two spellings of one name are still one patient" with scenarios {
+  with_office(one_chair_office, "09:00 exam for サトウ\n10:00 exam for ｻﾄｳ\n", () => {
+    expect run_command("replay office draft --days 10")
+      == refusal(`draft:2: "サトウ" is booked twice`)
+  })
+}
+
+test "a length with a superscript digit is refused, with its file and line" with scenarios {
+  with_office(one_chair_office.replace("look 50", "look 5²"), "09:00 exam\n", () => {
+    wanted = "minutes from 1 to 1440, such as 10, or shortest-usual-longest, such as 5-10-20"
+    expect run_command("timeline office draft")
+      == refusal("office:8: expected {wanted}, but found \"5²\"")
+  })
+}
