@@ -882,3 +882,94 @@ test "a length with a superscript digit is refused, with its file and line" with
       == refusal("office:8: expected {wanted}, but found \"5²\"")
   })
 }
+
+// The kinds of character that have another form in NFKC.
+table Variant        | first: u32 | count: u32 {
+  variant_kanji      | 0xf900     | 366
+  radical            | 0x2f00     | 214
+  half_width_kana    | 0xff66     | 58
+  full_width_letter  | 0xff21     | 26
+  circled_number     | 0x2460     | 20
+  subscript_digit    | 0x2080     | 10
+  ligature           | 0xfb00     | 7
+  combining_accent   | 0x300      | 5
+  spacing_accent     | 0xb4       | 1
+  spacing_voice_mark | 0x309b     | 2
+}
+
+test "every command prints a patient's name just as it was typed" (letters: List<(Variant, u16)>)
+    with scenarios {
+  var name = "Abe"
+  for (kind, offset) in letters {
+    name.push_char(Char.of(kind.first + offset % kind.count) else panic("it's a character"))
+  }
+
+  with_office(one_chair_office, "09:00 exam for {name}\n", () => {
+    for command in [
+      "timeline",
+      "replay --days 1",
+      "revise --days 1",
+      "revise --days 1 --template-only",
+    ] {
+      output = run_command("{command} office draft").stdout
+      expect output.replace(":", " ").words().has(name)
+    }
+  })
+}
+
+test "any digit in either file may be full-width, but not superscript or subscript" {
+  office_text = """
+    hours 09:00-15:00
+    lunch 12:00-13:00
+    lunch-limit 5 87%
+    grid 30
+    chairs 2
+    hygienists 1
+    walk 1
+    turnover 4
+    overtime-weight 3
+    set kit count 2 sterilize 10 restock 60
+    visit exam
+      missed 8%
+      late 25% 1-5-15
+      step look 50 dentist
+      step rinse 2-3-6 nobody
+    """
+  draft_text = "09:00 exam\n10:30 exam for Ito window 09:47-10:58 13:26-14:00"
+  clinic = office_file.parse(office_text)
+  draft = template.parse(clinic, draft_text)
+
+  for (_, text) in with_each_digit_from("０１２３４５６７８９", office_text) {
+    expect office_file.parse(text) == clinic
+  }
+
+  for (_, text) in with_each_digit_from("０１２３４５６７８９", draft_text) {
+    expect template.parse(clinic, text) == draft
+  }
+
+  digits = each("⁰¹²³⁴⁵⁶⁷⁸⁹", "₀₁₂₃₄₅₆₇₈₉")
+  for (number, text) in with_each_digit_from(digits, office_text) {
+    expect refused_line(() => office_file.parse(text)) == number
+  }
+
+  for (number, text) in with_each_digit_from(digits, draft_text) {
+    expect refused_line(() => template.parse(clinic, text)) == number
+  }
+}
+
+// Returns each way to write one of the text's digits in another form, with that line's number.
+fn with_each_digit_from(digits: Str, text: Str) -> List<(Int, Text)> {
+  var texts = List<(Int, Text)>()
+  for at, byte in text.bytes {
+    digit = byte.to_digit(10) else continue
+    line = text[..at].count("\n") + 1
+    texts.push((line, "{text[..at]}{digits.char_list()[digit]}{text[at + 1..]}"))
+  }
+
+  texts
+}
+
+fn refused_line<T>(parse: fn() -> T fails Mistake) -> Int? {
+  _ = parse() catch mistake { return mistake.line }
+  none
+}
