@@ -5,6 +5,8 @@
   first round after its last step, but that could break rule 2. So here the set stays for the first
   round at which it's sterile. With `sterilize 10 restock 60` and opening at 09:00, a set that's used
   until 09:50 is back at 10:00, and one that's used until 09:51 at 11:00.
+- **Should a circled digit in a number be refused too?** The owner has only ruled out superscripts and
+  subscripts. So a length of `⑤` is 5 minutes, and `5②` is 52.
 
 ## Rules that must always hold
 1. No person, chair or instrument set serves two visits at once.
@@ -67,6 +69,10 @@
 - A change that's rejected for breaking the lunch limit is counted once, however often it's tried.
 - Percentages in a report are rounded down, so a missed lunch limit never looks met.
 - Full-width digits, signs and spaces are read as the ordinary ones, and so is any other variant form
-  (Unicode's NFKC), in names and numbers alike. So 根管治療① is read and printed as 根管治療1.
+  (Unicode's NFKC). So a visit called 根管治療① is read and printed as 根管治療1, and a step called N₂O as
+  N2O. But a superscript or subscript digit in a number, length, time or percentage is refused.
+- A patient's name is printed exactly as typed in reports, timelines and templates, but compared and
+  ordered in its NFKC form. So ｻﾄｳ and サトウ are one patient. Only a patient's name may have an accent
+  that stands alone inside it, as O´Brien does.
 - An empty draft is refused. `--template-only` leaves out the draft's comments.
 - A line, and any comment on it, ends at LF, CR, CR LF or any of Unicode's other line ends.

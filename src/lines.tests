@@ -16,6 +16,14 @@ test "full-width input is read as the ordinary kind" {
   expect not line.has_more()
 }
 
+test "a word whose plain form would be two words is refused" {
+  var line = only_line("カ゛ム")
+  expect line.word("a name") fails Mistake {
+    line: 1,
+    message: `expected a name, but found "カ゛ム"`,
+  }
+}
+
 test "a number has to be whole and in range" {
   var line = only_line(each("0", "10", "-1", "2.5", "two", "99999999999999999999"))
   expect line.whole_number(1, 9) fails Mistake { line: 1, .. }

@@ -3,7 +3,11 @@
 import ./clock { TimeOfDay }
 import ./lines { Line }
 
-pub data Patient { name: Text, availability: Availability }
+pub data Patient {
+  name: Text,        // just as it was typed, for printing
+  plain_name: Text,  // for comparing and ordering, so that ｻﾄｳ and サトウ are one patient
+  availability: Availability,
+}
 
 pub type Availability = any_time | fixed(TimeOfDay) | window(List<TimeRange>)
 
@@ -23,10 +27,11 @@ pub fn parse(edit line: Line, start: TimeOfDay) -> Patient {
   word = line.word("\"for\" and a name")
   if word != "for" { fail line.unexpected(word, "\"for\" and a name") }
 
-  name = line.word("a name")
-  if name == "fixed" or name == "window" { fail line.unexpected(name, "a name") }
+  name = line.typed_word("a name")
+  plain_name = lines.plain_form(name)
+  if plain_name == "fixed" or plain_name == "window" { fail line.unexpected(plain_name, "a name") }
 
-  patient = Patient { name, availability: parse_availability(edit line, start) }
+  patient = Patient { name, plain_name, availability: parse_availability(edit line, start) }
   line.finish()
   if not patient.can_come_at(start) {
     fail line.mistake("{clock.format(start)} is outside {patient.name}'s window")

@@ -13,6 +13,10 @@ pub fn Booking.name(self) -> Str {
   if @patient is some(patient) { patient.name } else { "" }
 }
 
+fn Booking.plain_name(self) -> Str {
+  if @patient is some(patient) { patient.plain_name } else { "" }
+}
+
 pub fn Booking.allows(self, time: Int) -> Bool {
   // Only `fixed` or `window` rules a time out, and never a time that's in a range or at its end.
   claim result
@@ -25,8 +29,8 @@ pub fn Booking.allows(self, time: Int) -> Bool {
   if @patient is some(patient) { patient.can_come_at(time) } else { true }
 }
 
-pub spec fn Booking.is_for(self, name: Text) -> Bool {
-  @patient is some(patient) and patient.name == name
+pub spec fn Booking.is_for(self, plain_name: Text) -> Bool {
+  @patient is some(patient) and patient.plain_name == plain_name
 }
 
 // Whether the two differ in nothing but their times.
@@ -47,7 +51,7 @@ pub type Template { pub readonly hours: Hours, pub readonly bookings: List<Booki
 pub fn Template.has_names(self) -> Bool { @bookings.any(booking => booking.patient is not none) }
 
 fn put_in_order(edit bookings: List<Booking>) {
-  bookings.sort_by(booking => (booking.start, booking.visit_type, booking.name()))
+  bookings.sort_by(booking => (booking.start, booking.visit_type, booking.plain_name()))
 }
 
 pub fn parse(clinic: Office, text: Str) -> Template {
@@ -68,8 +72,8 @@ pub fn parse(clinic: Office, text: Str) -> Template {
       else fail line.mistake("the office has no visit called \"{name}\"")
     if not clinic.hours.is_slot(start) { fail line.mistake(why_not_a_slot(clinic.hours, start)) }
     if patient is some(named) {
-      if names.has(named.name) { fail line.mistake("\"{named.name}\" is booked twice") }
-      names.add(named.name)
+      if names.has(named.plain_name) { fail line.mistake("\"{named.plain_name}\" is booked twice") }
+      names.add(named.plain_name)
     }
 
     bookings.push(Booking { start, visit_type, patient })
@@ -128,9 +132,9 @@ pub proof fn no_name_appears(draft: Template, plan: Template) {
 // has its own test of when they can come, so that one slip can't change both.
 pub spec fn keeps_appointment(plan: Template, booked: Booking) -> Bool {
   patient = booked.patient else return true
-  plan.bookings.count(booking => booking.is_for(patient.name)) == 1
+  plan.bookings.count(booking => booking.is_for(patient.plain_name)) == 1
     and any booking in plan.bookings {
-      booking.is_for(patient.name)
+      booking.is_for(patient.plain_name)
         and booking.visit_type == booked.visit_type
         and match patient.availability {
           :any_time => true

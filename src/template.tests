@@ -155,6 +155,14 @@ test "at one time and type, unnamed bookings go first, and then names in code po
     == ["", "Ito", "Sato", "ito", "﨑", "𠮷田", "Abe"]
 }
 
+test "names are ordered by their plain forms, however they're typed" {
+  draft = samples.bookings(
+    two_types(),
+    "09:00 exam for 高田, 09:00 exam for \u{fa19}田, 09:00 exam for Ito, 09:00 exam for Ａbe",
+  )
+  expect draft.bookings.map(booking => "{booking.name()}") == ["Ａbe", "Ito", "\u{fa19}田", "高田"]
+}
+
 test "the order of a draft's lines makes no difference" (seed: u32) {
   (clinic, draft) = samples.invented_with_names(seed)
   expect parse(clinic, draft.file_text(clinic).lines().reversed().join("\n")) == draft
@@ -166,6 +174,7 @@ test "a mistake in a name or a range is refused, with the reason" {
     ("for Ｓａｔｏ fixed", `"Sato" is booked twice`),
     ("for", "expected a name, but the line ends"),
     ("for fixed", `expected a name, but found "fixed"`),
+    ("for ｆｉｘｅｄ", `expected a name, but found "fixed"`),
     ("for window 09:00-11:00", `expected a name, but found "window"`),
     ("fixed", `expected "for" and a name, but found "fixed"`),
     ("window 09:00-11:00", `expected "for" and a name, but found "window"`),
