@@ -973,3 +973,28 @@ fn refused_line<T>(parse: fn() -> T fails Mistake) -> Int? {
   _ = parse() catch mistake { return mistake.line }
   none
 }
+
+test "a lunch limit that one call meets is met, though rarer days run over by more" with scenarios {
+  office = """
+    hours 09:00-18:00
+    lunch 12:00-13:00
+    lunch-limit 0 80%
+    grid 10
+    chairs 4
+    hygienists 3
+    visit exam
+      step look 32 dentist
+    visit cleaning
+      late 5% 30-45-60
+      step scale 30 hygienist
+    """
+  cleanings = "11:30 cleaning for Abe\n11:30 cleaning for Kato\n11:30 cleaning for Mori\n"
+  with_office(office, "11:30 exam for Ito window 11:20-11:30\n" + cleanings, () => {
+    ito = "11:20 exam for Ito window 11:20-11:30\n"
+    expect run_command("revise office draft --template-only --max-moves 1 --seed 3")
+      == CommandResult { stdout: ito + cleanings }
+
+    with_two = run_command("revise office draft --template-only --max-moves 2")
+    expect with_two.exit_code == 0 and with_two.stdout.contains(ito)
+  })
+}
