@@ -7,6 +7,7 @@
 // Under `--max-moves`, moves are scarce. A round then ends as soon as it has spent any, and once
 // they run out, one can be taken back to pay for a better one.
 import parallel
+import ./clock { TimeOfDay }
 import ./luck { Luck }
 import ./moves { Allowance, MaxMoves }
 import ./office { Office }
@@ -58,6 +59,17 @@ pub fn revise(
   claim result.keeps_lunch or result.plan == draft
   claim result.keeps_lunch
     == score.keeps_lunch(clinic.lunch_limit, score.outcomes(clinic, result.plan, days))
+
+  // It never gives up where one shift of the draft would keep the limit.
+  claim if not result.keeps_lunch and max_moves != 0 {
+    every booked in draft.bookings {
+      every to: TimeOfDay {
+        if draft.changed(:shift(booked, to)) is some(shifted) {
+          not score.keeps_lunch(clinic.lunch_limit, score.outcomes(clinic, shifted, days))
+        }
+      }
+    }
+  }
 
   // A draft that keeps the limit is never made worse.
   claim if score.keeps_lunch(clinic.lunch_limit, score.outcomes(clinic, draft, days)) {

@@ -1,5 +1,4 @@
 import random
-import ./clock
 import ./luck
 import ./office_file
 import ./samples

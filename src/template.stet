@@ -189,6 +189,10 @@ pub fn Template.changed(self, change: Change) -> Template? {
     (result is not none) == (@bookings.has(booking) and @hours.is_slot(to) and booking.allows(to))
   }
 
+  claim if change is :shift(booking, to) and result is some(after) {
+    is_shift(after, self, booking, to)
+  }
+
   var bookings = copy @bookings
   match change {
     :shift(booking, to) => {
@@ -214,6 +218,16 @@ pub fn Template.changed(self, change: Change) -> Template? {
 
   put_in_order(edit bookings)
   Template { hours: @hours, bookings }
+}
+
+// Whether the only difference is that this one booking has gone to `to`.
+pub spec fn is_shift(after: Template, before: Template, moved: Booking, to: TimeOfDay) -> Bool {
+  every booking: Booking {
+    after.bookings.count(other => other == booking)
+      == before.bookings.count(other => other == booking)
+        - Int(moved == booking)
+        + Int(Booking { ..moved, start: to } == booking)
+  }
 }
 
 // Whether the only difference is that these two bookings have traded times.
