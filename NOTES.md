@@ -22,12 +22,15 @@
 10. A used set of a kind with `restock` comes back only on one of its rounds.
 11. An office with no `restock` gets the same answers as it did before there were rounds, except
     where another rule, here or in README.md, calls for a different one.
+12. `revise` never gives up where one allowed shift of my draft would keep the lunch limit, unless
+    `--max-moves` is 0.
 
 ## Other rules
 - The lunch limit is some minutes and a share of days: "on at least 90% of days, the last morning
   patient leaves at most 10 minutes into lunch". It's judged on the rehearsed days alone.
 - A draft that breaks the limit is mended first, at any price in waiting and overtime. Nobody is forced
-  past lunch: if no allowed change gets any closer, the draft comes back as it was, with exit code 1.
+  past lunch: if the search gets stuck, and no single shift of the draft keeps the limit, the draft comes
+  back as it was, with exit code 1.
 - The manager weighs waiting against finishing late, with `overtime-weight`.
 - The sterilizer is never full, and each day starts with every set sterile and on the shelf.
 - A kind with `restock` has its own rounds, counted from opening. They go on through lunch and after
@@ -63,7 +66,7 @@
 - A morning patient is one who's booked before lunch. Times after midnight print as 24:30 and so on.
 - A visit may be moved anywhere that its line allows, even across lunch. With no names and no
   `--max-moves`, one shift goes 1, 2, 4, 8 or more slots, or to the first slot after lunch if those all
-  miss the afternoon.
+  miss the afternoon. Every slot is still tried before giving up on lunch.
 - Within the lunch limit, a change is kept if it saves a tenth of a minute a day. If it costs nothing,
   it may instead save that much of patients' time in lunch or after closing.
 - A change that's rejected for breaking the lunch limit is counted once, however often it's tried.

@@ -60,6 +60,14 @@ pub fn Allowance.further_changes(self, plan: Template) -> List<Change> {
   if @draft.has_names() { plan.possible_changes(:every_slot) } else { [] }
 }
 
+// Returns the draft after each shift of one booking that's allowed, with the shortest first.
+pub fn Allowance.single_shifts(self) -> List<Template> {
+  if @max_moves == 0 { return [] }
+  var shifts = @draft.possible_changes(:every_slot).filter(change => change is :shift(_, _))
+  shifts.sort_by(change => change.distance(@draft.hours))
+  shifts.filter_map(change => @draft.changed(change))
+}
+
 // Returns each way to put one booking back at its draft time, and use its move for something else.
 fn exchanges(draft: Template, plan: Template) -> List<Change> {
   var changes = List<Change>()

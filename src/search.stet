@@ -6,6 +6,9 @@
 //
 // Under `--max-moves`, moves are scarce. A round then ends as soon as it has spent any, and once
 // they run out, one can be taken back to pay for a better one.
+//
+// A sample can lead the search down the wrong path. So if it ends up breaking the lunch limit, it
+// starts again from the best single shift of the draft, as judged on all of the days.
 import parallel
 import ./clock { TimeOfDay }
 import ./luck { Luck }
@@ -115,13 +118,10 @@ pub fn revise(
   proof moves.nothing_is_missing_from_itself(draft)
   allowance = Allowance { draft, max_moves }
   var search = Search { allowance, plan: draft, outcomes: score.outcomes(clinic, draft, days) }
-  var round = 0
-  loop {
-    has_improved = search.try_promising(clinic, days, allowance.first_changes(search.plan), round)
-      or search.try_promising(clinic, days, allowance.further_changes(search.plan), round)
-      or search.try_each(clinic, days, search.unscreened_changes(clinic, days))
-    if not has_improved { break }
-    round += 1
+  search.improve(clinic, days)
+  if search.better_start(clinic, days) is some(plan) {
+    search = Search { allowance, plan, outcomes: score.outcomes(clinic, plan, days), kept: 1 }
+    search.improve(clinic, days)
   }
 
   if not score.keeps_lunch(clinic.lunch_limit, search.outcomes) {
@@ -138,6 +138,49 @@ type Search {
   outcomes: List<Outcome>,
   kept: Int = 0,
   rejected: Set<Change> = Set(),
+}
+
+// Makes changes until none helps.
+inline fn Search.improve(edit self, clinic: Office, days: [Luck]) {
+  var round = 0
+  loop {
+    has_improved = @try_promising(clinic, days, @allowance.first_changes(@plan), round)
+      or @try_promising(clinic, days, @allowance.further_changes(@plan), round)
+      or @try_each(clinic, days, @unscreened_changes(clinic, days))
+    if not has_improved { break }
+    round += 1
+  }
+}
+
+// Returns the draft with one booking shifted, if that keeps the lunch limit where the search
+// didn't.
+fn Search.better_start(self, clinic: Office, days: [Luck]) -> Template? {
+  if score.keeps_lunch(clinic.lunch_limit, @outcomes) { return none }
+  best_within_lunch_limit(clinic, @allowance.single_shifts(), days)
+}
+
+// Returns the template with the lowest score of those that keep the limit, and the first in a tie.
+fn best_within_lunch_limit(clinic: Office, plans: [Template], days: [Luck]) -> Template? {
+  claim if result is some(best) {
+    plans.has(best) and score.keeps_lunch(clinic.lunch_limit, score.outcomes(clinic, best, days))
+  }
+
+  claim every plan in plans {
+    outcomes = score.outcomes(clinic, plan, days)
+    if score.keeps_lunch(clinic.lunch_limit, outcomes) {
+      result is some(best)
+        and score.cost(clinic, score.outcomes(clinic, best, days)) <= score.cost(clinic, outcomes)
+    }
+  }
+
+  ranks = parallel.map(plans, plan => {
+    outcomes = score.outcomes(clinic, plan, days)
+    (not score.keeps_lunch(clinic.lunch_limit, outcomes), score.cost(clinic, outcomes))
+  })
+
+  best = try ranks.find_min_by(rank => rank)
+  if ranks[best].0 { return none }
+  plans[best]
 }
 
 inline fn Search.try_promising(

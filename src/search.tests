@@ -320,3 +320,15 @@ test "a move is taken back when a swap would make better use of it" {
   revision = revise(clinic, draft, luck.draw_days(clinic, draft, 1, 1), max_moves)
   expect phoned(draft, revision).join(" ") == names
 }
+
+test "lunch is mended by a shift that doubling steps would miss" {
+  // The whitening has to leave the morning, but at 11:10 it would hold up the crown's last step.
+  clinic = Office {
+    ..office_file.parse(samples.stuck_office.replace("soak 71", "soak 81")),
+    hours: office.Hours { opens: 540, lunch_starts: 660, lunch_ends: 670, closes: 690, grid: 10 },
+    lunch_limit: office.LunchLimit { minutes: 15, share: 100 },
+  }
+
+  (revision, outcomes) = revised(clinic, "09:00 crown, 09:00 whitening")
+  expect revision.keeps_lunch and outcomes[0].lunch_overrun <= 15
+}
