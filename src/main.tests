@@ -998,3 +998,24 @@ test "a lunch limit that one call meets is met, though rarer days run over by mo
     expect with_two.exit_code == 0 and with_two.stdout.contains(ito)
   })
 }
+
+test "the only move goes to a rare delay that costs more than a daily one" with scenarios {
+  office = """
+    hours 09:00-15:00
+    lunch 12:00-13:00
+    lunch-limit 0 100%
+    grid 30
+    chairs 2
+    hygienists 0
+    visit exam
+      step look 31 dentist
+    visit crown
+      late 2% 60
+      step fit 60 dentist
+    """
+  exams = "09:00 exam for Abe fixed\n09:30 exam for Ito\n"
+  with_office(office, exams + "14:00 crown for Kato window 13:00-14:00\n", () => {
+    expect run_command("revise office draft --template-only --max-moves 1 --seed 13")
+      == CommandResult { stdout: exams + "13:00 crown for Kato window 13:00-14:00\n" }
+  })
+}

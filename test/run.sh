@@ -57,6 +57,10 @@ expect_text out 'The revised template keeps the lunch limit'
 expect_text out 'Bookings moved: 5 of 28.'
 expect_below 'the wait after five moves' "$(figure 'Wait per patient')" 5.85
 
+# On these days, the best use of one move is to take an 11:00 filling to 16:50.
+expect_exit 0 "$PROGRAM" revise "$office" "$draft" --max-moves 1 --seed 7 --template-only
+expect_text out '16:50 filling'
+
 expect_exit 2 "$PROGRAM" timeline "$office" missing
 expect_text err 'no such file or folder'
 
