@@ -74,6 +74,21 @@ pub fn revise(
     }
   }
 
+  // Scarce moves never do clearly less good than one shift of the draft would have.
+  claim if max_moves is some(most) and most >= 1 {
+    every booked in draft.bookings {
+      every to: TimeOfDay {
+        if draft.changed(:shift(booked, to)) is some(shifted) {
+          not is_clear_gain(
+            clinic,
+            score.outcomes(clinic, result.plan, days),
+            score.outcomes(clinic, shifted, days),
+          )
+        }
+      }
+    }
+  }
+
   // A draft that keeps the limit is never made worse.
   claim if score.keeps_lunch(clinic.lunch_limit, score.outcomes(clinic, draft, days)) {
     score.cost(clinic, score.outcomes(clinic, result.plan, days))
