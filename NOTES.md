@@ -24,6 +24,8 @@
     where another rule, here or in README.md, calls for a different one.
 12. `revise` never gives up where one allowed shift of my draft would keep the lunch limit, unless
     `--max-moves` is 0.
+13. With `--max-moves` of 1 or more, no single allowed shift of my draft that keeps the lunch limit beats
+    the revision's score by a tenth of a minute a day or more, on all the rehearsed days.
 
 ## Other rules
 - The lunch limit is some minutes and a share of days: "on at least 90% of days, the last morning
@@ -46,9 +48,12 @@
 - No two visits of one type could trade their revised times, within their ranges, and leave fewer moved.
 - If the revision keeps the lunch limit, no shift to a slot in a booking's ranges is left that fits
   `--max-moves`, keeps the limit and saves a tenth of a minute a day.
-- Under `--max-moves`, the change that saves most for each booking that it moves goes first, and a move
-  is taken back if it's found to do more good elsewhere. Taking one back and spending it again counts as
-  one change, kept or rejected, so "Kept" and "Bookings moved" can differ.
+- Under `--max-moves`, changes are ranked by what they save for each booking that they move. They're
+  shortlisted on a sample of the days, so a move may not go where it saves most. A move is taken back if
+  it's found to do more good elsewhere. Taking one back and spending it again counts as one change, kept
+  or rejected, so "Kept" and "Bookings moved" can differ.
+- Where rule 12 or 13 calls for it, the search starts again from the draft's best single shift, or the
+  shortest in a tie. The counts of kept and rejected changes start again too, with that shift as one kept.
 - At one time and type, unnamed bookings go first, then names in code point order. Names change no
   figure in `replay` or `timeline`. Ito and ito are two names. A range's ends run from 00:00 to 24:00.
 - Patients never come early, and are seen however late they come, even in lunch or after closing.

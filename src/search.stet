@@ -7,8 +7,9 @@
 // Under `--max-moves`, moves are scarce. A round then ends as soon as it has spent any, and once
 // they run out, one can be taken back to pay for a better one.
 //
-// A sample can lead the search down the wrong path. So if it ends up breaking the lunch limit, it
-// starts again from the best single shift of the draft, as judged on all of the days.
+// A sample can lead the search down the wrong path. So if it ends up breaking the lunch limit, or
+// moves are scarce, every single shift of the draft is judged on all of the days. If the best of
+// those does better, the search starts again from there.
 import parallel
 import ./clock { TimeOfDay }
 import ./luck { Luck }
@@ -167,11 +168,16 @@ inline fn Search.improve(edit self, clinic: Office, days: [Luck]) {
   }
 }
 
-// Returns the draft with one booking shifted, if that keeps the lunch limit where the search
-// didn't.
+// Returns the draft after its best single shift, if that keeps the lunch limit where the search
+// didn't, or makes clearly better use of scarce moves.
 fn Search.better_start(self, clinic: Office, days: [Luck]) -> Template? {
-  if score.keeps_lunch(clinic.lunch_limit, @outcomes) { return none }
-  best_within_lunch_limit(clinic, @allowance.single_shifts(), days)
+  keeps_lunch = score.keeps_lunch(clinic.lunch_limit, @outcomes)
+  if keeps_lunch and not @allowance.is_limited() { return none }
+
+  best = try best_within_lunch_limit(clinic, @allowance.single_shifts(), days)
+  saving = score.cost(clinic, @outcomes) - score.cost(clinic, score.outcomes(clinic, best, days))
+  if keeps_lunch and not is_worth_a_move(saving, days.size) { return none }
+  best
 }
 
 // Returns the template with the lowest score of those that keep the limit, and the first in a tie.
