@@ -53,6 +53,8 @@ pub fn Allowance.first_changes(self, plan: Template) -> List<Change> {
 // Returns a longer list, for when none of those helps.
 pub fn Allowance.further_changes(self, plan: Template) -> List<Change> {
   if @max_moves is some(most) {
+    // Exchanging an only move gives another single shift, and the search ends by trying them all.
+    if most == 1 { return [] }
     has_room_for_a_swap = most - @spent(plan) >= 2
     return if has_room_for_a_swap { [] } else { exchanges(@draft, plan) }
   }

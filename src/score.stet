@@ -75,6 +75,29 @@ pub fn outcomes(clinic: Office, plan: Template, days: [Luck]) -> List<Outcome> {
   parallel.map(days, luck => Outcome.of(plan, day.replay(clinic, plan, luck)))
 }
 
+// Returns the template's outcomes if it keeps the lunch limit. It gives up as soon as too many days
+// have run over, so it's quickest if `order` begins with the positions of the likeliest.
+pub fn outcomes_within_limit(
+  clinic: Office,
+  plan: Template,
+  days: [Luck],
+  order: [Int],
+) -> List<Outcome>? {
+  proved require is_permutation(order, range_list(0, days.size))
+  claim (result is not none) == keeps_lunch(clinic.lunch_limit, outcomes(clinic, plan, days))
+  claim if result is some(found) { found == outcomes(clinic, plan, days) }
+
+  limit = clinic.lunch_limit
+  var found = List.filled(days.size, Outcome {}), days_over = 0
+  for at in order {
+    found[at] = Outcome.of(plan, day.replay(clinic, plan, days[at]))
+    if found[at].lunch_overrun > limit.minutes { days_over += 1 }
+    if days_over * 100 > (100 - limit.share) * days.size { return none }
+  }
+
+  found
+}
+
 pub fn days_within(limit: LunchLimit, days: [Outcome]) -> Int {
   days.count(outcome => outcome.lunch_overrun <= limit.minutes)
 }

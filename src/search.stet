@@ -174,14 +174,21 @@ fn Search.better_start(self, clinic: Office, days: [Luck]) -> Template? {
   keeps_lunch = score.keeps_lunch(clinic.lunch_limit, @outcomes)
   if keeps_lunch and not @allowance.is_limited() { return none }
 
-  best = try best_within_lunch_limit(clinic, @allowance.single_shifts(), days)
+  order = worst_lunch_first(score.outcomes(clinic, @allowance.draft, days))
+  best = try best_within_lunch_limit(clinic, @allowance.single_shifts(), days, order)
   saving = score.cost(clinic, @outcomes) - score.cost(clinic, score.outcomes(clinic, best, days))
   if keeps_lunch and not is_worth_a_move(saving, days.size) { return none }
   best
 }
 
 // Returns the template with the lowest score of those that keep the limit, and the first in a tie.
-fn best_within_lunch_limit(clinic: Office, plans: [Template], days: [Luck]) -> Template? {
+fn best_within_lunch_limit(
+  clinic: Office,
+  plans: [Template],
+  days: [Luck],
+  order: [Int],
+) -> Template? {
+  proved require is_permutation(order, range_list(0, days.size))
   claim if result is some(best) {
     plans.has(best) and score.keeps_lunch(clinic.lunch_limit, score.outcomes(clinic, best, days))
   }
@@ -194,14 +201,12 @@ fn best_within_lunch_limit(clinic: Office, plans: [Template], days: [Luck]) -> T
     }
   }
 
-  ranks = parallel.map(plans, plan => {
-    outcomes = score.outcomes(clinic, plan, days)
-    (not score.keeps_lunch(clinic.lunch_limit, outcomes), score.cost(clinic, outcomes))
+  costs = parallel.map(plans, plan => {
+    some(score.cost(clinic, try score.outcomes_within_limit(clinic, plan, days, order)))
   })
 
-  best = try ranks.find_min_by(rank => rank)
-  if ranks[best].0 { return none }
-  plans[best]
+  lowest = try costs.filter_map(cost => cost).min()
+  plans[costs.find(lowest) else panic("the lowest cost is one of them")]
 }
 
 inline fn Search.try_promising(
@@ -407,8 +412,13 @@ fn sample_days(day_count: Int, round: Int) -> List<Int> {
 
 // An ordinary sample could miss the few days that break a strict limit.
 fn worst_lunch_days(outcomes: [Outcome]) -> List<Int> {
+  worst_lunch_first(outcomes).first_items(sample_size)
+}
+
+fn worst_lunch_first(outcomes: [Outcome]) -> List<Int> {
+  claim is_permutation(result, range_list(0, outcomes.size))
+
   var positions = List.filled_by(outcomes.size, at => at)
   positions.sort_by(at => -outcomes[at].lunch_overrun)
-  positions.truncate(sample_size)
   positions
 }
