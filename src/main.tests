@@ -1019,3 +1019,21 @@ test "the only move goes to a rare delay that costs more than a daily one" with 
       == CommandResult { stdout: exams + "13:00 crown for Kato window 13:00-14:00\n" }
   })
 }
+
+test "a patient isn't phoned for a move that gains nothing" with scenarios {
+  draft = """
+    09:30 exam for Abe window 09:00-09:30
+    11:00 exam for Ito window 10:30-11:00 13:00-13:00
+    11:30 exam for Kato window 11:00-11:30
+    """
+  with_office(one_chair_office, draft, () => {
+    expect run_command("revise office draft --days 10 --template-only") == CommandResult {
+      stdout: """
+        09:30 exam for Abe window 09:00-09:30
+        11:00 exam for Kato window 11:00-11:30
+        13:00 exam for Ito window 10:30-11:00 13:00-13:00
+
+        """,
+    }
+  })
+}
