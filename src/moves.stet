@@ -89,6 +89,11 @@ fn exchanges(draft: Template, plan: Template) -> List<Change> {
   changes
 }
 
+// Whether this is the named patient who has `booked` in the draft, but at another time.
+pub spec fn is_moved_patient(booking: Booking, booked: Booking) -> Bool {
+  booked.patient is not none and booking.is_same_visit(booked) and booking.start != booked.start
+}
+
 // How many of the draft's lines are left after crossing off one for each line of the plan that's
 // the same.
 pub spec fn missing_from(draft: Template, plan: Template) -> Int {

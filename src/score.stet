@@ -36,6 +36,10 @@ pub spec fn is_outcome_of(outcome: Outcome, plan: Template, record: Day) -> Bool
   outcome.waiting == record.waits.sum(wait => wait.until - wait.from)
     and is_overrun(outcome.lunch_overrun, plan.hours.lunch_starts, morning_stays(plan, record))
     and is_overrun(outcome.overtime, plan.hours.closes, record.stays)
+    and outcome.stayed_into_lunch
+      == morning_stays(plan, record).sum(stay => max(stay.left - plan.hours.lunch_starts, 0))
+    and outcome.stayed_after_closing
+      == record.stays.sum(stay => max(stay.left - plan.hours.closes, 0))
 }
 
 pub fn Outcome.of(plan: Template, record: Day) -> Outcome {

@@ -56,8 +56,22 @@ pub fn revise(
     draft.bookings.count(booked => not result.plan.bookings.has(booked)) <= most
   }
 
-  // Nobody is phoned for nothing.
+  // Nobody is phoned for nothing: no trade of times would spare a call, and no named patient could
+  // go back to their draft time at no cost.
+  spec allowed = Allowance { draft, max_moves }
   claim moves.has_no_needless_move(draft, result.plan)
+  claim every booked in draft.bookings {
+    every booking in result.plan.bookings {
+      if moves.is_moved_patient(booking, booked) {
+        allowed.apply(result.plan, :shift(booking, booked.start)) is some(restored)
+          and not is_free(
+            clinic,
+            score.outcomes(clinic, result.plan, days),
+            score.outcomes(clinic, restored, days),
+          )
+      }
+    }
+  }
 
   // The manager is never handed a new template that breaks the lunch limit.
   claim result.keeps_lunch or result.plan == draft
@@ -97,7 +111,6 @@ pub fn revise(
   }
 
   // No shift, swap or slide is left that keeps the limit and saves a tenth of a minute a day.
-  spec allowed = Allowance { draft, max_moves }
   claim if result.keeps_lunch {
     every change in result.plan.possible_changes(allowed.reach()) {
       if allowed.apply(result.plan, change) is some(candidate) {
@@ -283,6 +296,15 @@ spec fn is_no_worse(clinic: Office, before: [Outcome], after: [Outcome]) -> Bool
 spec fn is_clear_gain(clinic: Office, before: [Outcome], after: [Outcome]) -> Bool {
   saving = score.cost(clinic, before) - score.cost(clinic, after)
   score.keeps_lunch(clinic.lunch_limit, after) and saving > 0 and saving * 10 >= before.size
+}
+
+// Whether a change keeps the lunch limit, and adds nothing to the score or to patients' total time
+// in lunch and after closing. The code has its own test, so that one slip can't change both.
+spec fn is_free(clinic: Office, before: [Outcome], after: [Outcome]) -> Bool {
+  score.keeps_lunch(clinic.lunch_limit, after)
+    and score.cost(clinic, after) <= score.cost(clinic, before)
+    and after.sum(outcome => outcome.stayed_into_lunch + outcome.stayed_after_closing)
+      <= before.sum(outcome => outcome.stayed_into_lunch + outcome.stayed_after_closing)
 }
 
 type Verdict = better | no_better | breaks_lunch

@@ -332,3 +332,20 @@ test "lunch is mended by a shift that doubling steps would miss" {
   (revision, outcomes) = revised(clinic, "09:00 crown, 09:00 whitening")
   expect revision.keeps_lunch and outcomes[0].lunch_overrun <= 15
 }
+
+test "putting any one patient back at their draft time would cost something" (seed: u32) {
+  (clinic, draft) = samples.invented_with_names(seed)
+  days = luck.draw_days(clinic, draft, seed, 2)
+  plan = revise(clinic, draft, days, each(none, some(5))).plan
+  before = score.outcomes(clinic, plan, days)
+  for visit, was in plan.times_in(draft) {
+    booking = plan.bookings[visit]
+    if booking.patient is none or booking.start == was { continue }
+
+    restored = plan.changed(:shift(booking, was)) else panic("they can come at their draft time")
+    after = score.outcomes(clinic, restored, days)
+    expect not score.keeps_lunch(clinic.lunch_limit, after)
+      or score.cost(clinic, after) > score.cost(clinic, before)
+      or stayed_late(after) > stayed_late(before)
+  }
+}
