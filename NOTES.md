@@ -26,6 +26,8 @@
     `--max-moves` is 0.
 13. With `--max-moves` of 1 or more, no single allowed shift of my draft that keeps the lunch limit beats
     the revision's score by a tenth of a minute a day or more, on all the rehearsed days.
+14. No named patient stays moved if putting them alone back at their draft time would keep the lunch
+    limit, and add nothing to the score or to patients' total time in lunch and after closing.
 
 ## Other rules
 - The lunch limit is some minutes and a share of days: "on at least 90% of days, the last morning
@@ -52,6 +54,8 @@
   shortlisted on a sample of the days, so a move may not go where it saves most. A move is taken back if
   it's found to do more good elsewhere. Taking one back and spending it again counts as one change, kept
   or rejected, so "Kept" and "Bookings moved" can differ.
+- Putting a patient back under rule 14 counts as a kept change. The time in lunch and the time after
+  closing are added up as one total. If either of two patients could go back, the earlier in the draft does.
 - Where rule 12 or 13 calls for it, the search starts again from the draft's best single shift, or the
   shortest in a tie. The counts of kept and rejected changes start again too, with that shift as one kept.
 - At one time and type, unnamed bookings go first, then names in code point order. Names change no

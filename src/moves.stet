@@ -94,6 +94,27 @@ pub spec fn is_moved_patient(booking: Booking, booked: Booking) -> Bool {
   booked.patient is not none and booking.is_same_visit(booked) and booking.start != booked.start
 }
 
+// Returns a shift back to their draft time for each named patient who's moved.
+pub fn put_backs(draft: Template, plan: Template) -> List<Change> {
+  claim every booked in draft.bookings {
+    every booking in plan.bookings {
+      if is_moved_patient(booking, booked) { result.has(:shift(booking, booked.start)) }
+    }
+  }
+
+  var changes = List<Change>()
+  for booked in draft.bookings {
+    if booked.patient is none { continue }
+    for booking in plan.bookings {
+      if booking.is_same_visit(booked) and booking.start != booked.start {
+        changes.push(:shift(booking, booked.start))
+      }
+    }
+  }
+
+  changes
+}
+
 // How many of the draft's lines are left after crossing off one for each line of the plan that's
 // the same.
 pub spec fn missing_from(draft: Template, plan: Template) -> Int {

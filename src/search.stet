@@ -2,7 +2,8 @@
 //
 // Each round screens the possible changes on a small sample of the days. Then it tries the
 // promising ones, best first, on all of the days, and only that decides whether one is kept. A
-// sample can miss a rare delay, so if none is kept, the round goes on to try every change.
+// sample can miss a rare delay, so if none is kept, the round goes on to try every change. If
+// none of those is kept either, it puts back any patient whose move gains nothing.
 //
 // Under `--max-moves`, moves are scarce. A round then ends as soon as it has spent any, and once
 // they run out, one can be taken back to pay for a better one.
@@ -176,6 +177,7 @@ inline fn Search.improve(edit self, clinic: Office, days: [Luck]) {
     has_improved = @try_promising(clinic, days, @allowance.first_changes(@plan), round)
       or @try_promising(clinic, days, @allowance.further_changes(@plan), round)
       or @try_each(clinic, days, @unscreened_changes(clinic, days))
+      or @undo_idle_moves(clinic, days)
     if not has_improved { break }
     round += 1
   }
@@ -285,6 +287,25 @@ fn Search.try_each(edit self, clinic: Office, days: [Luck], changes: [Change]) -
   has_improved
 }
 
+// Puts each named patient back at their draft time, if that costs nothing. Returns whether any went
+// back. A slide can take someone along for nothing, and a later change can make a move pointless.
+fn Search.undo_idle_moves(edit self, clinic: Office, days: [Luck]) -> Bool {
+  var has_undone = false
+  put_backs = moves.put_backs(@allowance.draft, @plan)
+  for change in put_backs {
+    restored = @allowance.apply(@plan, change) else continue
+    outcomes = score.outcomes(clinic, restored, days)
+    if costs_nothing(clinic, @outcomes, outcomes) {
+      @plan = restored
+      @outcomes = outcomes
+      @kept += 1
+      has_undone = true
+    }
+  }
+
+  has_undone
+}
+
 spec fn is_no_worse(clinic: Office, before: [Outcome], after: [Outcome]) -> Bool {
   if score.keeps_lunch(clinic.lunch_limit, before) {
     score.keeps_lunch(clinic.lunch_limit, after)
@@ -327,6 +348,12 @@ fn judge(clinic: Office, before: [Outcome], after: [Outcome]) -> Verdict {
     or (saving >= 0 and is_worth_a_move(stayed_late(before) - stayed_late(after), before.size))
 
   if not helps { :no_better } else if keeps_lunch { :better } else { :breaks_lunch }
+}
+
+fn costs_nothing(clinic: Office, before: [Outcome], after: [Outcome]) -> Bool {
+  score.keeps_lunch(clinic.lunch_limit, after)
+    and score.cost(clinic, after) <= score.cost(clinic, before)
+    and stayed_late(after) <= stayed_late(before)
 }
 
 fn is_worth_a_move(minutes_saved: Int, day_count: Int) -> Bool {
