@@ -1,6 +1,7 @@
 // Which bookings a revision moves. Each move is a phone call, so they're counted and kept few.
 part proofs/moves
 
+import ./clock { TimeOfDay }
 import ./template { Booking, Change, Reach, Template, same_visits }
 
 pub type MaxMoves = Int where it >= 0
@@ -23,6 +24,14 @@ pub fn Allowance.spent(self, plan: Template) -> Int {
 
 pub spec fn Allowance.has_room_for(self, plan: Template) -> Bool {
   if @max_moves is some(most) { missing_from(@draft, plan) <= most }
+}
+
+// Whether the template could be handed back as a revision, as far as its moves go.
+pub spec fn Allowance.admits(self, plan: Template) -> Bool {
+  same_visits(plan, @draft)
+    and plan.hours == @draft.hours
+    and @has_room_for(plan)
+    and has_no_needless_move(@draft, plan)
 }
 
 // Returns the template after a change and any trades that spare a call. It returns none if the
@@ -64,10 +73,34 @@ pub fn Allowance.further_changes(self, plan: Template) -> List<Change> {
 
 // Returns the draft after each shift of one booking that's allowed, with the shortest first.
 pub fn Allowance.single_shifts(self) -> List<Template> {
+  claim every shifted in result { @admits(shifted) }
+  claim if @max_moves != 0 {
+    every booked in @draft.bookings {
+      every to: TimeOfDay {
+        if to != booked.start and @draft.changed(:shift(booked, to)) is some(shifted) {
+          result.has(shifted)
+        }
+      }
+    }
+  }
+
   if @max_moves == 0 { return [] }
-  var shifts = @draft.possible_changes(:every_slot).filter(change => change is :shift(_, _))
-  shifts.sort_by(change => change.distance(@draft.hours))
-  shifts.filter_map(change => @draft.changed(change))
+  var changes = @draft.possible_changes(:every_slot)
+  changes.sort_by(change => change.distance(@draft.hours))
+
+  var plans = List<Template>()
+  for at, change in changes {
+    invariant every done in changes[..at] {
+      if done is :shift(_, _) and @draft.changed(done) is some(shifted) { plans.has(shifted) }
+    }
+
+    if change is :shift(booked, to) and @draft.changed(change) is some(shifted) {
+      proof a_shift_is_one_move(@draft, shifted, booked, to)
+      plans.push(shifted)
+    }
+  }
+
+  plans
 }
 
 // Returns each way to put one booking back at its draft time, and use its move for something else.
@@ -96,6 +129,10 @@ pub spec fn is_moved_patient(booking: Booking, booked: Booking) -> Bool {
 
 // Returns a shift back to their draft time for each named patient who's moved.
 pub fn put_backs(draft: Template, plan: Template) -> List<Change> {
+  claim every change in result {
+    is_put_back(draft, change) and change is :shift(booking, _) and plan.bookings.has(booking)
+  }
+
   claim every booked in draft.bookings {
     every booking in plan.bookings {
       if is_moved_patient(booking, booked) { result.has(:shift(booking, booked.start)) }

@@ -88,18 +88,49 @@ pub fn outcomes_within_limit(
   order: [Int],
 ) -> List<Outcome>? {
   proved require is_permutation(order, range_list(0, days.size))
-  claim (result is not none) == keeps_lunch(clinic.lunch_limit, outcomes(clinic, plan, days))
-  claim if result is some(found) { found == outcomes(clinic, plan, days) }
+  claim if outcomes(clinic, plan, days) returns all {
+    if keeps_lunch(clinic.lunch_limit, all) { result == all } else { result is none }
+  }
 
   limit = clinic.lunch_limit
   var found = List.filled(days.size, Outcome {}), days_over = 0
-  for at in order {
+  for done, at in order {
+    invariant found.size == days.size and every seen in order[..done] {
+      found[seen] == Outcome.of(plan, day.replay(clinic, plan, days[seen]))
+    }
+
+    invariant every unseen in order[done..] { found[unseen] == Outcome {} }
+    invariant days_over == found.count(outcome => outcome.lunch_overrun > limit.minutes)
+    invariant days_over * 100 <= (100 - limit.share) * days.size
+
     found[at] = Outcome.of(plan, day.replay(clinic, plan, days[at]))
     if found[at].lunch_overrun > limit.minutes { days_over += 1 }
-    if days_over * 100 > (100 - limit.share) * days.size { return none }
+    if days_over * 100 > (100 - limit.share) * days.size {
+      prove if outcomes(clinic, plan, days) returns all { not keeps_lunch(limit, all) } by {
+        if outcomes(clinic, plan, days) returns all { more_days_run_over(limit, found, all) }
+      }
+
+      return none
+    }
+  }
+
+  prove every at in 0..days.size { order.has(at) }
+  prove if outcomes(clinic, plan, days) returns all {
+    every at in 0..days.size { found[at] == all[at] }
   }
 
   found
+}
+
+proof fn more_days_run_over(limit: LunchLimit, so_far: [Outcome], all: [Outcome]) {
+  require so_far.size == all.size,
+    every at, outcome in so_far { outcome == all[at] or outcome == Outcome {} }
+  claim so_far.count(outcome => outcome.lunch_overrun > limit.minutes)
+    <= all.count(outcome => outcome.lunch_overrun > limit.minutes)
+
+  if all.size > 0 {
+    more_days_run_over(limit, so_far[..all.size - 1], all[..all.size - 1])
+  }
 }
 
 pub fn days_within(limit: LunchLimit, days: [Outcome]) -> Int {

@@ -83,8 +83,10 @@ pub fn revise(
   claim if not result.keeps_lunch and max_moves != 0 {
     every booked in draft.bookings {
       every to: TimeOfDay {
-        if draft.changed(:shift(booked, to)) is some(shifted) {
-          not score.keeps_lunch(clinic.lunch_limit, score.outcomes(clinic, shifted, days))
+        if to != booked.start
+            and draft.changed(:shift(booked, to)) is some(shifted)
+            and score.outcomes(clinic, shifted, days) returns after {
+          not score.keeps_lunch(clinic.lunch_limit, after)
         }
       }
     }
@@ -94,12 +96,10 @@ pub fn revise(
   claim if max_moves is some(most) and most >= 1 {
     every booked in draft.bookings {
       every to: TimeOfDay {
-        if draft.changed(:shift(booked, to)) is some(shifted) {
-          not is_clear_gain(
-            clinic,
-            score.outcomes(clinic, result.plan, days),
-            score.outcomes(clinic, shifted, days),
-          )
+        if to != booked.start
+            and draft.changed(:shift(booked, to)) is some(shifted)
+            and score.outcomes(clinic, shifted, days) returns after {
+          not is_clear_gain(clinic, score.outcomes(clinic, result.plan, days), after)
         }
       }
     }
@@ -135,8 +135,6 @@ pub fn revise(
         )
       }
     }
-  } by {
-    template.no_name_appears(draft, result.plan)
   }
 
   // With any name or a limit, the list has every slot that a booking's line allows.
@@ -171,9 +169,44 @@ type Search {
 }
 
 // Makes changes until none helps.
-inline fn Search.improve(edit self, clinic: Office, days: [Luck]) {
+fn Search.improve(edit self, clinic: Office, days: [Luck]) {
+  proved require @outcomes == score.outcomes(clinic, @plan, days) and @allowance.admits(@plan)
+  claim @outcomes == score.outcomes(clinic, @plan, days)
+  claim @allowance == old @allowance and @allowance.admits(@plan)
+  claim is_no_worse(clinic, old @outcomes, @outcomes)
+  claim if score.keeps_lunch(clinic.lunch_limit, @outcomes) {
+    every change in @plan.possible_changes(@allowance.reach()) {
+      if @allowance.apply(@plan, change) is some(candidate) {
+        not is_clear_gain(clinic, @outcomes, score.outcomes(clinic, candidate, days))
+      }
+    }
+  }
+
+  claim if not @allowance.draft.has_names() and not @allowance.is_limited() {
+    every change in @plan.possible_changes(:doubling_steps) {
+      if @plan.changed(change) is some(candidate) {
+        not is_clear_gain(clinic, @outcomes, score.outcomes(clinic, candidate, days))
+      }
+    }
+  } by {
+    template.no_name_appears(@allowance.draft, @plan)
+  }
+
+  claim every booked in @allowance.draft.bookings {
+    every booking in @plan.bookings {
+      if moves.is_moved_patient(booking, booked) {
+        @allowance.apply(@plan, :shift(booking, booked.start)) is some(restored)
+          and not is_free(clinic, @outcomes, score.outcomes(clinic, restored, days))
+      }
+    }
+  }
+
   var round = 0
   loop {
+    invariant @outcomes == score.outcomes(clinic, @plan, days)
+    invariant @allowance == old @allowance and @allowance.admits(@plan)
+    invariant is_no_worse(clinic, old @outcomes, @outcomes)
+
     has_improved = @try_promising(clinic, days, @allowance.first_changes(@plan), round)
       or @try_promising(clinic, days, @allowance.further_changes(@plan), round)
       or @try_each(clinic, days, @unscreened_changes(clinic, days))
@@ -186,13 +219,37 @@ inline fn Search.improve(edit self, clinic: Office, days: [Luck]) {
 // Returns the draft after its best single shift, if that keeps the lunch limit where the search
 // didn't, or makes clearly better use of scarce moves.
 fn Search.better_start(self, clinic: Office, days: [Luck]) -> Template? {
+  claim if result is some(best) {
+    after = score.outcomes(clinic, best, days)
+    @allowance.admits(best)
+      and score.keeps_lunch(clinic.lunch_limit, after)
+      and is_no_worse(clinic, @outcomes, after)
+  }
+
+  claim if @allowance.max_moves != 0 {
+    every booked in @allowance.draft.bookings {
+      every to: TimeOfDay {
+        if to != booked.start
+            and @allowance.draft.changed(:shift(booked, to)) is some(shifted)
+            and score.outcomes(clinic, shifted, days) returns after {
+          if result is some(best) {
+            is_no_worse(clinic, after, score.outcomes(clinic, best, days))
+          } else if score.keeps_lunch(clinic.lunch_limit, after) {
+            score.keeps_lunch(clinic.lunch_limit, @outcomes)
+              and not (@allowance.is_limited() and is_clear_gain(clinic, @outcomes, after))
+          }
+        }
+      }
+    }
+  }
+
   keeps_lunch = score.keeps_lunch(clinic.lunch_limit, @outcomes)
   if keeps_lunch and not @allowance.is_limited() { return none }
 
   order = worst_lunch_first(score.outcomes(clinic, @allowance.draft, days))
   best = try best_within_lunch_limit(clinic, @allowance.single_shifts(), days, order)
   saving = score.cost(clinic, @outcomes) - score.cost(clinic, score.outcomes(clinic, best, days))
-  if keeps_lunch and not is_worth_a_move(saving, days.size) { return none }
+  if keeps_lunch and not is_worth_a_move(saving, @outcomes.size) { return none }
   best
 }
 
@@ -204,15 +261,18 @@ fn best_within_lunch_limit(
   order: [Int],
 ) -> Template? {
   proved require is_permutation(order, range_list(0, days.size))
-  claim if result is some(best) {
-    plans.has(best) and score.keeps_lunch(clinic.lunch_limit, score.outcomes(clinic, best, days))
+  claim if result is some(best) { plans.has(best) }
+  claim if result is some(best) and score.outcomes(clinic, best, days) returns outcomes {
+    score.keeps_lunch(clinic.lunch_limit, outcomes)
   }
 
   claim every plan in plans {
-    outcomes = score.outcomes(clinic, plan, days)
-    if score.keeps_lunch(clinic.lunch_limit, outcomes) {
+    if score.outcomes(clinic, plan, days) returns outcomes
+        and score.keeps_lunch(clinic.lunch_limit, outcomes) {
       result is some(best)
-        and score.cost(clinic, score.outcomes(clinic, best, days)) <= score.cost(clinic, outcomes)
+        and if score.outcomes(clinic, best, days) returns chosen {
+          score.cost(clinic, chosen) <= score.cost(clinic, outcomes)
+        }
     }
   }
 
@@ -220,8 +280,9 @@ fn best_within_lunch_limit(
     some(score.cost(clinic, try score.outcomes_within_limit(clinic, plan, days, order)))
   })
 
-  lowest = try costs.filter_map(cost => cost).min()
-  plans[costs.find(lowest) else panic("the lowest cost is one of them")]
+  best = try costs.find_min_by(cost => (cost is none, cost else 0))
+  if costs[best] is none { return none }
+  plans[best]
 }
 
 inline fn Search.try_promising(
@@ -290,9 +351,32 @@ fn Search.try_each(edit self, clinic: Office, days: [Luck], changes: [Change]) -
 // Puts each named patient back at their draft time, if that costs nothing. Returns whether any went
 // back. A slide can take someone along for nothing, and a later change can make a move pointless.
 fn Search.undo_idle_moves(edit self, clinic: Office, days: [Luck]) -> Bool {
+  proved require @outcomes == score.outcomes(clinic, @plan, days) and @allowance.admits(@plan)
+  claim @outcomes == score.outcomes(clinic, @plan, days)
+  claim @allowance == old @allowance and @allowance.admits(@plan)
+  claim is_no_worse(clinic, old @outcomes, @outcomes)
+  claim if not result {
+    @plan == old @plan and every booked in @allowance.draft.bookings {
+      every booking in @plan.bookings {
+        if moves.is_moved_patient(booking, booked) {
+          @allowance.apply(@plan, :shift(booking, booked.start)) is some(restored)
+            and not is_free(clinic, @outcomes, score.outcomes(clinic, restored, days))
+        }
+      }
+    }
+  }
+
   var has_undone = false
   put_backs = moves.put_backs(@allowance.draft, @plan)
-  for change in put_backs {
+  for at, change in put_backs {
+    invariant if not has_undone {
+      @plan == old @plan and every tried in put_backs[..at] {
+        @allowance.apply(@plan, tried) is some(restored)
+          and not is_free(clinic, @outcomes, score.outcomes(clinic, restored, days))
+      }
+    }
+
+    proof moves.going_back_needs_no_room(@allowance.draft, @plan, change)
     restored = @allowance.apply(@plan, change) else continue
     outcomes = score.outcomes(clinic, restored, days)
     if costs_nothing(clinic, @outcomes, outcomes) {
@@ -351,6 +435,8 @@ fn judge(clinic: Office, before: [Outcome], after: [Outcome]) -> Verdict {
 }
 
 fn costs_nothing(clinic: Office, before: [Outcome], after: [Outcome]) -> Bool {
+  claim result == is_free(clinic, before, after)
+
   score.keeps_lunch(clinic.lunch_limit, after)
     and score.cost(clinic, after) <= score.cost(clinic, before)
     and stayed_late(after) <= stayed_late(before)

@@ -56,3 +56,83 @@ proof fn one_try_settles_a_trade(
     fewer_cross_off_fewer(draft.bookings, traded.bookings, tried.bookings)
   }
 }
+
+proof fn a_shift_is_one_move(draft: Template, shifted: Template, booked: Booking, to: TimeOfDay) {
+  require template.is_shift(shifted, draft, booked, to), draft.bookings.has(booked)
+  claim missing_from(draft, shifted) <= 1 and has_no_needless_move(draft, shifted)
+
+  prove every size in 0..=draft.bookings.size {
+    uncrossed(draft.bookings[..size], shifted.bookings) == max(
+      draft.bookings[..size].count(line => line == booked)
+        - shifted.bookings.count(line => line == booked),
+      0,
+    )
+  }
+
+  prove missing_from(draft, shifted) == Int(to != booked.start)
+  prove every first in shifted.bookings {
+    every second in shifted.bookings {
+      every traded: Template {
+        if to != booked.start
+            and can_trade(first, second)
+            and template.is_swap(traded, shifted, first, second) {
+          missing_from(draft, traded) >= 1
+        }
+      }
+    }
+  } by {
+    a_shortfall_is_left(draft.bookings, traded.bookings, booked)
+    a_shortfall_is_left(draft.bookings, traded.bookings, first)
+    a_shortfall_is_left(draft.bookings, traded.bookings, second)
+  }
+}
+
+proof fn a_shortfall_is_left(lines: [Booking], others: [Booking], booking: Booking) {
+  claim uncrossed(lines, others)
+    >= lines.count(line => line == booking) - others.count(line => line == booking)
+
+  if lines.size > 0 {
+    a_shortfall_is_left(lines[..lines.size - 1], others, booking)
+  }
+}
+
+pub spec fn is_put_back(draft: Template, change: Change) -> Bool {
+  change is :shift(booking, to)
+    and any booked in draft.bookings { is_moved_patient(booking, booked) and to == booked.start }
+}
+
+pub proof fn going_back_needs_no_room(draft: Template, plan: Template, change: Change) {
+  require is_put_back(draft, change)
+  claim if change is :shift(booking, to) {
+    draft.hours.is_slot(to) and booking.allows(to) and every restored: Template {
+      if template.is_shift(restored, plan, booking, to) {
+        missing_from(draft, restored) <= missing_from(draft, plan)
+      }
+    }
+  }
+
+  :shift(booking, to) = change else return
+  prove every booked in draft.bookings {
+    if is_moved_patient(booking, booked) { not draft.bookings.has(booking) }
+  } by {
+    both_lines_count(draft.bookings, booking, booked, booking.patient?.plain_name else "")
+  }
+
+  prove every restored: Template {
+    if template.is_shift(restored, plan, booking, to) {
+      missing_from(draft, restored) <= missing_from(draft, plan)
+    }
+  } by {
+    fewer_cross_off_fewer(draft.bookings, plan.bookings, restored.bookings)
+  }
+}
+
+proof fn both_lines_count(lines: [Booking], first: Booking, second: Booking, name: Text) {
+  claim if first != second and first.is_for(name) and second.is_for(name) {
+    Int(lines.has(first)) + Int(lines.has(second)) <= lines.count(line => line.is_for(name))
+  }
+
+  if lines.size > 0 {
+    both_lines_count(lines[..lines.size - 1], first, second, name)
+  }
+}
