@@ -71,36 +71,24 @@ pub fn Allowance.further_changes(self, plan: Template) -> List<Change> {
   if @draft.has_names() { plan.possible_changes(:every_slot) } else { [] }
 }
 
-// Returns the draft after each shift of one booking that's allowed, with the shortest first.
-pub fn Allowance.single_shifts(self) -> List<Template> {
-  claim every shifted in result { @admits(shifted) }
+// Returns each shift of one of the draft's bookings that's allowed, with the shortest first.
+pub fn Allowance.single_shifts(self) -> List<Change> {
   claim if @max_moves != 0 {
-    every booked in @draft.bookings {
-      every to: TimeOfDay {
-        if to != booked.start and @draft.changed(:shift(booked, to)) is some(shifted) {
-          result.has(shifted)
-        }
-      }
+    every booked in @draft.bookings { @draft.has_every_shift(result, booked) }
+  }
+
+  claim every change in result {
+    if @draft.changed(change) is some(shifted) { @admits(shifted) }
+  } by {
+    if change is :shift(booked, to) and @draft.changed(change) is some(shifted) {
+      a_shift_is_one_move(@draft, shifted, booked, to)
     }
   }
 
   if @max_moves == 0 { return [] }
-  var changes = @draft.possible_changes(:every_slot)
-  changes.sort_by(change => change.distance(@draft.hours))
-
-  var plans = List<Template>()
-  for at, change in changes {
-    invariant every done in changes[..at] {
-      if done is :shift(_, _) and @draft.changed(done) is some(shifted) { plans.has(shifted) }
-    }
-
-    if change is :shift(booked, to) and @draft.changed(change) is some(shifted) {
-      proof a_shift_is_one_move(@draft, shifted, booked, to)
-      plans.push(shifted)
-    }
-  }
-
-  plans
+  var shifts = @draft.possible_changes(:every_slot).filter(change => change is :shift(_, _))
+  shifts.sort_by(change => change.distance(@draft.hours))
+  shifts
 }
 
 // Returns each way to put one booking back at its draft time, and use its move for something else.

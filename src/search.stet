@@ -246,43 +246,48 @@ fn Search.better_start(self, clinic: Office, days: [Luck]) -> Template? {
   keeps_lunch = score.keeps_lunch(clinic.lunch_limit, @outcomes)
   if keeps_lunch and not @allowance.is_limited() { return none }
 
-  order = worst_lunch_first(score.outcomes(clinic, @allowance.draft, days))
-  best = try best_within_lunch_limit(clinic, @allowance.single_shifts(), days, order)
+  best = try best_within_lunch_limit(clinic, @allowance.draft, @allowance.single_shifts(), days)
   saving = score.cost(clinic, @outcomes) - score.cost(clinic, score.outcomes(clinic, best, days))
   if keeps_lunch and not is_worth_a_move(saving, @outcomes.size) { return none }
   best
 }
 
-// Returns the template with the lowest score of those that keep the limit, and the first in a tie.
+// Returns the template after the change that scores best of those that keep the lunch limit, or the
+// first in a tie.
 fn best_within_lunch_limit(
   clinic: Office,
-  plans: [Template],
+  plan: Template,
+  changes: [Change],
   days: [Luck],
-  order: [Int],
 ) -> Template? {
-  proved require is_permutation(order, range_list(0, days.size))
-  claim if result is some(best) { plans.has(best) }
-  claim if result is some(best) and score.outcomes(clinic, best, days) returns outcomes {
-    score.keeps_lunch(clinic.lunch_limit, outcomes)
+  claim if result is some(best) {
+    any change in changes { plan.changed(change) == best }
   }
 
-  claim every plan in plans {
-    if score.outcomes(clinic, plan, days) returns outcomes
-        and score.keeps_lunch(clinic.lunch_limit, outcomes) {
+  claim if result is some(best) and score.outcomes(clinic, best, days) returns chosen {
+    score.keeps_lunch(clinic.lunch_limit, chosen)
+  }
+
+  claim every change in changes {
+    if plan.changed(change) is some(candidate)
+        and score.outcomes(clinic, candidate, days) returns after
+        and score.keeps_lunch(clinic.lunch_limit, after) {
       result is some(best)
         and if score.outcomes(clinic, best, days) returns chosen {
-          score.cost(clinic, chosen) <= score.cost(clinic, outcomes)
+          score.cost(clinic, chosen) <= score.cost(clinic, after)
         }
     }
   }
 
-  costs = parallel.map(plans, plan => {
-    some(score.cost(clinic, try score.outcomes_within_limit(clinic, plan, days, order)))
+  order = worst_lunch_first(score.outcomes(clinic, plan, days))
+  costs = parallel.map(changes, change => {
+    after = try score.outcomes_within_limit(clinic, try plan.changed(change), days, order)
+    some(score.cost(clinic, after))
   })
 
   best = try costs.find_min_by(cost => (cost is none, cost else 0))
   if costs[best] is none { return none }
-  plans[best]
+  plan.changed(changes[best])
 }
 
 inline fn Search.try_promising(
