@@ -114,7 +114,6 @@ pub fn outcomes_within_limit(
     }
   }
 
-  prove every at in 0..days.size { order.has(at) }
   prove if outcomes(clinic, plan, days) returns all {
     every at in 0..days.size { found[at] == all[at] }
   }

@@ -57,6 +57,7 @@ proof fn one_try_settles_a_trade(
   }
 }
 
+// A shift changes the times that its type of visit has, and a trade doesn't, so none can undo it.
 proof fn a_shift_is_one_move(draft: Template, shifted: Template, booked: Booking, to: TimeOfDay) {
   require template.is_shift(shifted, draft, booked, to), draft.bookings.has(booked)
   claim missing_from(draft, shifted) <= 1 and has_no_needless_move(draft, shifted)
@@ -123,6 +124,7 @@ pub proof fn going_back_needs_no_room(draft: Template, plan: Template, change: C
       missing_from(draft, restored) <= missing_from(draft, plan)
     }
   } by {
+    // The line that they leave isn't in the draft, so it crossed nothing off.
     fewer_cross_off_fewer(draft.bookings, plan.bookings, restored.bookings)
   }
 }
