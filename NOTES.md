@@ -1,10 +1,6 @@
 # Notes
 
 ## Open questions about the spec
-- **What if a round comes while a set is still being sterilized?** The ticket brings a set back at the
-  first round after its last step, but that could break rule 2. So here the set stays for the first
-  round at which it's sterile. With `sterilize 10 restock 60` and opening at 09:00, a set that's used
-  until 09:50 is back at 10:00, and one that's used until 09:51 at 11:00.
 - **Should a circled digit in a number be refused too?** The owner has only ruled out superscripts and
   subscripts. So a length of `⑤` is 5 minutes, and `5②` is 52.
 
@@ -39,6 +35,8 @@
 - The sterilizer is never full, and each day starts with every set sterile and on the shelf.
 - A kind with `restock` has its own rounds, counted from opening. They go on through lunch and after
   closing, need no staff, and bring back any number of sets, which can be used in that same minute.
+- A set waits for the first round at which it's sterile. With `sterilize 10 restock 60` and opening at
+  09:00, a set that's used until 09:50 is back at 10:00, and one that's used until 09:51 at 11:00.
 - Sterilizing starts when a set's last step ends, and not at a round. A set whose sterilizing ends on
   the minute of a round makes it. One whose last step ends on that minute misses it, even with
   `sterilize 0`. Waiting for a round is waiting for a sterile set.

@@ -38,9 +38,13 @@ report says how many it made. Five cut the example's wait from 8.1 minutes to 5.
 
 The same files, `--days` (1 to 100,000) and `--seed` always give the same output. The search gets
 much slower with more bookings: twice the example's takes most of a minute, which fewer days shorten.
-With names or `--max-moves` it tries every slot, which is slower. The example then takes up to 15
+With names or `--max-moves` it tries every slot, which is slower. The example then takes up to 20
 seconds, and twice its bookings take two minutes with names, or seven with `--max-moves 15`.
-It finds a good template and not always the best, so another seed may find a better one.
+
+It finds a good template and not always the best, so another seed may find a better one. It can:
+- miss a way to meet the lunch limit that takes two or more changes
+- do worse when more moves are allowed, or with no `--max-moves` at all
+- make more calls than the fewest possible, since it only puts patients back one at a time
 
 The exit code is 1 if no template was found that keeps the lunch limit, 2 for a mistake in the
 command or the files, 3 if the output couldn't be written, and 141 if its pipe was closed.
@@ -51,7 +55,10 @@ Both are UTF-8 text. A `#` of any width starts a comment at the start of a line 
 and one that's joined to the word before it is refused. So `Sato#2 fixed` is a mistake, but
 `Sato #2 fixed` is Sato and a comment: that patient isn't fixed.
 
-A name is one word, in any language. A draft has a line for each booking, in any order:
+A name is one word, in any language, and a patient's is printed exactly as it's typed. Digits may be
+full-width, but a superscript or subscript one in a number, as in `5²`, is refused.
+
+A draft has a line for each booking, in any order:
 
 | Line | Meaning |
 |-|-|
@@ -104,6 +111,8 @@ Proved of the score:
 - A day's lunch overrun is exactly how far into lunch the last morning patient leaves. A morning
   patient is anyone booked before lunch, however late they come.
 - A day's overtime is exactly how long after closing the last patient leaves.
+- Patients' total time in lunch and after closing is exactly how far into lunch each morning patient
+  leaves, and how long after closing each patient does, all added up.
 - A template's score is all of its waiting, plus its overrun and overtime times `overtime-weight`.
 - The lunch limit counts as kept exactly when no more days run over it than its share allows.
 
@@ -115,13 +124,20 @@ Proved of the search:
 - No more bookings are moved than `--max-moves` allows. To count the moves, cross off each line of the
   draft that has its own equal line in the revision: the lines that are left were moved.
 - No two visits of one type could trade their revised times, within their ranges, and leave fewer moved.
+- No named patient stays moved who could go back alone to their draft time, keep the lunch limit, and
+  add nothing to the score or to patients' total time in lunch and after closing. That's judged after any
+  trade of times that would spare another call. That a trade alters no figure is only tested.
 - It returns a template that keeps the lunch limit on the rehearsed days, or else the draft
   itself. Other days may go worse, so the report also shows days that the search didn't see.
+- If shifting one of the draft's bookings to a slot that its line allows would keep the limit on those
+  days, the revision keeps it, unless `--max-moves` is 0.
+- With `--max-moves` of 1 or more, no such shift keeps the limit and beats the revision's score by a
+  tenth of a minute a day or more, on those days.
 - If the draft keeps the limit, the revision's score on those days is no worse. If it doesn't, meeting
   the limit comes first, and the score may get worse.
 - If the revision keeps the limit, no single change on the search's list is left that would keep it
-  too, fit `--max-moves` and save a tenth of a minute a day, on those days. That a change does what it
-  should is only tested, as below.
+  too, fit `--max-moves` and save a tenth of a minute a day, on those days. A shift or a swap moves just
+  its own bookings, to just the right times. What a slide or a trade does is only tested, as below.
 - With any name or `--max-moves`, that list has a shift to every slot that a booking's line allows.
 
 The proofs start from the office, the draft and the options as they were read, and stop before anything
@@ -129,22 +145,22 @@ is printed. They're about the runs that finish, and don't show that the program 
 forever.
 
 Only tested:
-- Reading the files, including which sets each step needs, and the ranges on a patient's line.
+- Reading the files, including comments, digits, which spellings are one name, which sets each step
+  needs, and the ranges on a patient's line.
 - That a set is sent to be sterilized as soon as its last step ends, and no later. That an office with
   no `restock` gets the answers that it did before there were rounds.
 - That names change nothing in a replayed day, and that the "Was" column agrees with the count of moves.
-- That scarce moves go where they help most. They're spent a change at a time, so the best set of moves
-  can be missed, and so can one that would have met the lunch limit.
+- That two or more scarce moves go where they help most. They're spent a change at a time, and
+  shortlisted on a sample of the days, so the best set of moves can be missed.
 - That nobody waits longer than they have to, who goes first, that a patient keeps one chair between
   steps, when the dentist walks, and that a wait is put down to the right cause. The replay is
   compared with a minute-by-minute model, on invented offices.
 - That the search's list has the other changes that it should: shifts of 1, 2, 4 or more slots, swaps,
   and slides, which move a run of bookings by one slot.
-- That a shift or a slide puts its bookings at the times that it should. One that moved nothing would
+- That a slide puts its bookings at the times that it should. One that moved nothing would
   meet the proofs. With names or `--max-moves`, also that trading times to spare a call leaves the
   change in place, and alters no figure.
-- That the search finds a template that keeps the lunch limit when the draft doesn't. One that always
-  gave up would meet the proofs. It can miss one that takes two changes, if neither helps alone.
+- That the search meets the lunch limit where that takes more than one shift. It doesn't always.
 - The odds of the random draws, and which days `--seed`, `--days` and `--day` choose.
 - The report's averages, everything that's printed, and the exit codes.
 
