@@ -43,7 +43,7 @@ pub data Day {
 
 type Stage = in_lobby | seated | treated(until: Int) | gone
 
-type Patient {
+type PatientState {
   visit: Size,
   visit_type: read VisitType,
   luck: read PatientLuck,
@@ -80,7 +80,7 @@ pub fn replay(clinic: Office, plan: Template, luck: Luck) -> Day {
   spec roster = Roster { clinic, plan, luck }
   var run = Replay { day: empty_day(clinic), walk: clinic.walk }
   var expected = arrivals(clinic, plan, luck)
-  var present = List<Patient>()  // in order of booking
+  var present = List<PatientState>()  // in order of booking
   var next_event = expected.last()?.arrival
   while next_event is some(now) {
     invariant is_sound(roster, run.day, next_event else run.now, expected, present)
@@ -153,13 +153,13 @@ fn empty_day(clinic: Office) -> Day {
 }
 
 // Returns the patients who come, with the first to arrive at the end.
-fn arrivals(clinic: Office, plan: Template, luck: Luck) -> List<Patient> {
+fn arrivals(clinic: Office, plan: Template, luck: Luck) -> List<PatientState> {
   claim are_expected(Roster { clinic, plan, luck }, result)
   claim every visit: Size {
     appointment(clinic, plan, luck, visit) is none or has_visit(result, visit)
   }
 
-  var patients = List<Patient>()
+  var patients = List<PatientState>()
   var seen_of_type = List.filled(clinic.visit_types.size, 0)
   for visit, booking in plan.bookings {
     invariant every visit_type, seen in seen_of_type {
@@ -175,7 +175,7 @@ fn arrivals(clinic: Office, plan: Template, luck: Luck) -> List<Patient> {
     own_luck = luck.by_type[booking.visit_type][seen_of_type[booking.visit_type]]
     seen_of_type[booking.visit_type] += 1
     if own_luck.comes {
-      patients.push(Patient {
+      patients.push(PatientState {
         visit,
         visit_type: clinic.visit_types[booking.visit_type],
         luck: own_luck,
@@ -190,7 +190,7 @@ fn arrivals(clinic: Office, plan: Template, luck: Luck) -> List<Patient> {
 }
 
 // If the patient's step ends now, frees all that they're done with.
-fn Replay.finish_step(edit self, edit patient: Patient) {
+fn Replay.finish_step(edit self, edit patient: PatientState) {
   proved require @is_on_track(patient)
   claim @has_advanced(patient, old self, old patient)
 
@@ -204,7 +204,7 @@ fn Replay.finish_step(edit self, edit patient: Patient) {
   spec history = @day.history(patient.visit)
   prove every treatment in history.treatments { treatment.until <= @now }
   prove history.is_equipped(patient.visit_type)
-  prove Patient { ..patient, stage: :seated, step: patient.step + 1 }.has_just_its_own(
+  prove PatientState { ..patient, stage: :seated, step: patient.step + 1 }.has_just_its_own(
     history, @now,
   )
   patient.step += 1
@@ -235,7 +235,7 @@ fn take_back_sets(edit sets: List<Pool>, tray: [TraySet], step: Size, visit: Siz
 }
 
 // Takes the patient as far as they can go now.
-fn Replay.serve(edit self, edit patient: Patient) {
+fn Replay.serve(edit self, edit patient: PatientState) {
   proved require @is_on_track(patient)
   claim @has_advanced(patient, old self, old patient)
   claim patient.stage is not :gone or old patient.stage is :gone
@@ -244,7 +244,7 @@ fn Replay.serve(edit self, edit patient: Patient) {
   if patient.stage is :seated and @lacking_for_step(patient) is none { @start_step(edit patient) }
 }
 
-fn Replay.lacking_for_seat(self, patient: Patient) -> Cause? {
+fn Replay.lacking_for_seat(self, patient: PatientState) -> Cause? {
   if not @day.chairs.has_ready(@now) { return :chair }
   for set in patient.visit_type.tray {
     if not @day.sets[set.kind].has_ready(@now) { return :set(set.kind) }
@@ -253,14 +253,14 @@ fn Replay.lacking_for_seat(self, patient: Patient) -> Cause? {
   none
 }
 
-fn Replay.lacking_for_step(self, patient: Patient) -> Cause? {
+fn Replay.lacking_for_step(self, patient: PatientState) -> Cause? {
   staff = patient.visit_type.steps[patient.step].staff
   if staff.needs_dentist and not @day.dentist.has_ready(@now) { return :dentist }
   if staff.needs_hygienist and not @day.hygienists.has_ready(@now) { return :hygienist }
   none
 }
 
-fn Replay.seat(edit self, edit patient: Patient) {
+fn Replay.seat(edit self, edit patient: PatientState) {
   proved require @is_on_track(patient) and patient.stage is :in_lobby
   claim @has_advanced(patient, old self, old patient)
 
@@ -276,7 +276,7 @@ fn lend_sets(edit sets: List<Pool>, tray: [TraySet], visit: Size, now: Int) {
   for set in tray { lend_ready(edit sets[set.kind], visit, now) }
 }
 
-fn Replay.start_step(edit self, edit patient: Patient) {
+fn Replay.start_step(edit self, edit patient: PatientState) {
   proved require @is_on_track(patient) and patient.stage is :seated
   claim @has_advanced(patient, old self, old patient)
 
@@ -323,7 +323,7 @@ fn lend_ready(edit from: Pool, visit: Size, now: Int) {
 
 // Notes what the patient is left waiting for, once everyone has been served. Returns when that next
 // changes by itself, or none if it takes the end of someone else's step.
-fn Replay.settle(edit self, edit patient: Patient) -> Int? {
+fn Replay.settle(edit self, edit patient: PatientState) -> Int? {
   proved require @is_on_track(patient)
   claim @has_advanced(patient, old self, old patient)
   claim if result is some(time) { time >= @now }
@@ -352,7 +352,7 @@ fn Replay.settle(edit self, edit patient: Patient) -> Int? {
   }
 }
 
-fn Replay.end_wait(edit self, edit patient: Patient) {
+fn Replay.end_wait(edit self, edit patient: PatientState) {
   proved require @is_on_track(patient)
   claim @has_advanced(patient, old self, old patient)
   claim patient.waiting is none and patient.stage == old patient.stage

@@ -54,7 +54,7 @@ pub fn Allowance.apply(self, plan: Template, change: Change) -> Template? {
   after
 }
 
-// Returns the changes that a round of the search looks at first.
+// Returns the changes that a pass of the search looks at first.
 pub fn Allowance.first_changes(self, plan: Template) -> List<Change> {
   plan.possible_changes(if @is_limited() { :every_slot } else { :doubling_steps })
 }

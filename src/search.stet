@@ -1,11 +1,11 @@
 // Improves a draft by one change at a time, until no change helps.
 //
-// Each round screens the possible changes on a small sample of the days. Then it tries the
+// Each pass screens the possible changes on a small sample of the days. Then it tries the
 // promising ones, best first, on all of the days, and only that decides whether one is kept. A
-// sample can miss a rare delay, so if none is kept, the round goes on to try every change. If
+// sample can miss a rare delay, so if none is kept, the pass goes on to try every change. If
 // none of those is kept either, it puts back any patient whose move gains nothing.
 //
-// Under `--max-moves`, moves are scarce. A round then ends as soon as it has spent any, and once
+// Under `--max-moves`, moves are scarce. A pass then ends as soon as it has spent any, and once
 // they run out, one can be taken back to pay for a better one.
 //
 // A sample can lead the search down the wrong path. So if it ends up breaking the lunch limit, or
@@ -201,18 +201,18 @@ fn Search.improve(edit self, clinic: Office, days: [Luck]) {
     }
   }
 
-  var round = 0
+  var pass = 0
   loop {
     invariant @outcomes == score.outcomes(clinic, @plan, days)
     invariant @allowance == old @allowance and @allowance.admits(@plan)
     invariant is_no_worse(clinic, old @outcomes, @outcomes)
 
-    has_improved = @try_promising(clinic, days, @allowance.first_changes(@plan), round)
-      or @try_promising(clinic, days, @allowance.further_changes(@plan), round)
+    has_improved = @try_promising(clinic, days, @allowance.first_changes(@plan), pass)
+      or @try_promising(clinic, days, @allowance.further_changes(@plan), pass)
       or @try_each(clinic, days, @unscreened_changes(clinic, days))
       or @undo_idle_moves(clinic, days)
     if not has_improved { break }
-    round += 1
+    pass += 1
   }
 }
 
@@ -295,9 +295,9 @@ inline fn Search.try_promising(
   clinic: Office,
   days: [Luck],
   changes: [Change],
-  round: Int,
+  pass: Int,
 ) -> Bool {
-  @try_each(clinic, days, @promising_changes(clinic, days, changes, round))
+  @try_each(clinic, days, @promising_changes(clinic, days, changes, pass))
 }
 
 // Returns every change that could help. If moves are scarce, the best is first.
@@ -463,14 +463,10 @@ fn Search.promising_changes(
   clinic: Office,
   days: [Luck],
   changes: [Change],
-  round: Int,
+  pass: Int,
 ) -> List<Change> {
   is_mending_lunch = not score.keeps_lunch(clinic.lunch_limit, @outcomes)
-  chosen = if is_mending_lunch {
-    worst_lunch_days(@outcomes)
-  } else {
-    sample_days(days.size, round)
-  }
+  chosen = if is_mending_lunch { worst_lunch_days(@outcomes) } else { sample_days(days.size, pass) }
 
   var promising =
     @best_first(clinic, chosen.map(at => copy days[at]), chosen.map(at => @outcomes[at]), changes)
@@ -545,9 +541,9 @@ fn rank(clinic: Office, days: [Outcome], is_mending_lunch: Bool) -> (Int, Int) {
   if is_mending_lunch { (stayed_into_lunch(days), cost) } else { (cost, stayed_late(days)) }
 }
 
-// Each round has its own sample, so a change that's unlucky on one gets another chance.
-fn sample_days(day_count: Int, round: Int) -> List<Int> {
-  List.filled_by(min(sample_size, day_count), offset => (round * sample_size + offset) % day_count)
+// Each pass has its own sample, so a change that's unlucky on one gets another chance.
+fn sample_days(day_count: Int, pass: Int) -> List<Int> {
+  List.filled_by(min(sample_size, day_count), offset => (pass * sample_size + offset) % day_count)
 }
 
 // An ordinary sample could miss the few days that break a strict limit.

@@ -42,9 +42,9 @@ test "a change that would cut waiting is rejected if it breaks the lunch limit" 
   expect lax_outcomes[0].lunch_overrun == 60 and lax_outcomes[0].waiting == 20
 }
 
-test "a change that's rejected in two rounds is counted once" {
+test "a change that's rejected in two passes is counted once" {
   // There's one slot in each session. The short visit moves to the morning, which takes a second
-  // round to follow up. A long one would save more, but would run into lunch.
+  // pass to follow up. A long one would save more, but would run into lunch.
   clinic = Office {
     ..samples.short_day(
       "chairs 2\nhygienists 1\novertime-weight 0\n"
@@ -213,8 +213,8 @@ test "the search only stops when no shift, swap or slide saves anything" (seed: 
   }
 }
 
-test "the rounds take turns at the days, so that each day gets into a sample" {
-  screened = [0, 1, 2].flat_map(round => sample_days(150, round))
+test "the passes take turns at the days, so that each day gets into a sample" {
+  screened = [0, 1, 2].flat_map(pass => sample_days(150, pass))
   expect screened == List.filled_by(3 * sample_size, at => at % 150)
 }
 

@@ -5,13 +5,15 @@ spec data Roster { clinic: Office, plan: Template, luck: Luck }
 
 spec fn Roster.get(self, visit: Size) -> Appointment? { appointment(@clinic, @plan, @luck, visit) }
 
-spec fn Patient.appointment(self) -> Appointment {
+spec fn PatientState.appointment(self) -> Appointment {
   Appointment { visit_type: @visit_type, arrival: @arrival, lengths: @luck.lengths }
 }
 
-spec fn Patient.is_in(self, roster: Roster) -> Bool { roster.get(@visit) == @appointment() }
+spec fn PatientState.is_in(self, roster: Roster) -> Bool { roster.get(@visit) == @appointment() }
 
-spec fn Patient.is_new(self) -> Bool { @stage is :in_lobby and @step == 0 and @waiting is none }
+spec fn PatientState.is_new(self) -> Bool {
+  @stage is :in_lobby and @step == 0 and @waiting is none
+}
 
 spec fn holds_if(is_needed: Bool, borrowing: Borrowing, now: Int) -> Bool {
   if is_needed {
@@ -22,7 +24,7 @@ spec fn holds_if(is_needed: Bool, borrowing: Borrowing, now: Int) -> Bool {
 }
 
 // Whether the patient holds one of each thing that they need at this stage, and nothing else.
-spec fn Patient.has_just_its_own(self, history: History, now: Int) -> Bool {
+spec fn PatientState.has_just_its_own(self, history: History, now: Int) -> Bool {
   staff: office.Staff = if @stage is :treated(_) and @visit_type.steps.get(@step) is some(step) {
     step.staff
   } else {
@@ -102,7 +104,7 @@ proof fn others_are_untouched(day: Day, before: Day, visit: Size) {
 }
 
 // Whether the history has all that has happened to a patient who has arrived.
-spec fn Patient.agrees_with(self, history: History, now: Int) -> Bool {
+spec fn PatientState.agrees_with(self, history: History, now: Int) -> Bool {
   if @stage is :gone { return history.is_whole(@appointment()) and @waiting is none }
   if not history.stays.is_empty() or not @visit_type.has_sound_tray() { return false }
   if not history.is_equipped(@visit_type) or not @has_just_its_own(history, now) { return false }
@@ -127,12 +129,17 @@ spec fn Day.has_staff_up_to(self, now: Int) -> Bool {
   @dentist.is_up_to(now) and @hygienists.is_up_to(now)
 }
 
-spec fn Replay.is_on_track(self, patient: Patient) -> Bool {
+spec fn Replay.is_on_track(self, patient: PatientState) -> Bool {
   patient.agrees_with(@day.history(patient.visit), @now) and @day.has_staff_up_to(@now)
 }
 
 // Whether one patient has moved on, with no change for anyone else.
-spec fn Replay.has_advanced(self, patient: Patient, before: Replay, was: Patient) -> Bool {
+spec fn Replay.has_advanced(
+  self,
+  patient: PatientState,
+  before: Replay,
+  was: PatientState,
+) -> Bool {
   @now == before.now
     and patient.visit == was.visit
     and patient.appointment() == was.appointment()
@@ -141,7 +148,7 @@ spec fn Replay.has_advanced(self, patient: Patient, before: Replay, was: Patient
 }
 
 // Whether the clock can go on to `time`, or to any time if that's none, and miss nothing.
-spec fn Patient.can_rest_until(self, time: Int?) -> Bool {
+spec fn PatientState.can_rest_until(self, time: Int?) -> Bool {
   match @stage {
     :treated(until) => time is some(next) and next <= until
     :in_lobby | :seated => @waiting is not none
@@ -149,18 +156,18 @@ spec fn Patient.can_rest_until(self, time: Int?) -> Bool {
   }
 }
 
-spec fn has_visit(patients: [Patient], visit: Size) -> Bool {
+spec fn has_visit(patients: [PatientState], visit: Size) -> Bool {
   any patient in patients { patient.visit == visit }
 }
 
-spec fn are_distinct(patients: [Patient]) -> Bool {
+spec fn are_distinct(patients: [PatientState]) -> Bool {
   every first, one in patients {
     every second, other in patients { first == second or one.visit != other.visit }
   }
 }
 
 // Whether these are patients who are yet to come, with the first to arrive at the end.
-spec fn are_expected(roster: Roster, patients: [Patient]) -> Bool {
+spec fn are_expected(roster: Roster, patients: [PatientState]) -> Bool {
   are_distinct(patients)
     and (every patient in patients { patient.is_in(roster) and patient.is_new() })
     and every later, patient in patients {
@@ -173,8 +180,8 @@ spec fn is_sound(
   roster: Roster,
   day: Day,
   now: Int,
-  expected: [Patient],
-  present: [Patient],
+  expected: [PatientState],
+  present: [PatientState],
 ) -> Bool {
   day.has_pools_of(roster.clinic)
     and day.has_staff_up_to(now)
@@ -199,8 +206,8 @@ proof fn after_arrival(
   roster: Roster,
   day: Day,
   now: Int,
-  expected: [Patient],
-  present: [Patient],
+  expected: [PatientState],
+  present: [PatientState],
   at: Int,
 ) {
   require is_sound(roster, day, now, expected, present), 0 <= at <= present.size
@@ -220,10 +227,10 @@ proof fn after_advance(
   roster: Roster,
   before: Replay,
   after: Replay,
-  expected: [Patient],
-  present: [Patient],
+  expected: [PatientState],
+  present: [PatientState],
   at: Int,
-  patient: Patient,
+  patient: PatientState,
 ) {
   require is_sound(roster, before.day, before.now, expected, present), 0 <= at < present.size
   require after.has_advanced(patient, before, present[at])
@@ -236,8 +243,8 @@ proof fn after_leaving(
   roster: Roster,
   day: Day,
   now: Int,
-  expected: [Patient],
-  present: [Patient],
+  expected: [PatientState],
+  present: [PatientState],
 ) {
   require is_sound(roster, day, now, expected, present)
   claim is_sound(roster, day, now, expected, present.filter(patient => patient.stage is not :gone))
@@ -247,8 +254,8 @@ proof fn after_resting(
   roster: Roster,
   day: Day,
   now: Int,
-  expected: [Patient],
-  present: [Patient],
+  expected: [PatientState],
+  present: [PatientState],
   next: Int?,
 ) {
   require is_sound(roster, day, now, expected, present)
@@ -346,7 +353,7 @@ spec fn is_all_in_use(lender: Pool) -> Bool {
 }
 
 // Whether the patient is waiting for something that only the end of someone's step can free.
-spec fn Patient.is_blocked(self, day: Day, now: Int) -> Bool {
+spec fn PatientState.is_blocked(self, day: Day, now: Int) -> Bool {
   match @stage {
     :in_lobby => is_all_in_use(day.chairs) or any lender in day.sets { is_all_in_use(lender) }
     :seated => not day.dentist.has_ready(now)
@@ -356,7 +363,13 @@ spec fn Patient.is_blocked(self, day: Day, now: Int) -> Bool {
 }
 
 // Whatever is in use is held by a patient who's here, and at a stage that needs it.
-proof fn holder_is_present(roster: Roster, day: Day, now: Int, present: [Patient], visit: Size) {
+proof fn holder_is_present(
+  roster: Roster,
+  day: Day,
+  now: Int,
+  present: [PatientState],
+  visit: Size,
+) {
   require is_sound(roster, day, now, [], present)
 
   spec history = day.history(visit)
@@ -366,7 +379,7 @@ proof fn holder_is_present(roster: Roster, day: Day, now: Int, present: [Patient
 }
 
 // Someone in the lobby waits for someone in a chair, who waits for someone who's being treated.
-proof fn not_all_are_blocked(roster: Roster, day: Day, now: Int, present: [Patient]) {
+proof fn not_all_are_blocked(roster: Roster, day: Day, now: Int, present: [PatientState]) {
   require is_sound(roster, day, now, [], present)
   require every patient in present { patient.is_blocked(day, now) }
   claim present.is_empty()
