@@ -27,9 +27,10 @@ const fixed_office = """
 
 const crowded_draft = "09:00 cleaning\n09:10 exam\n09:10 cleaning\n10:00 absent\n12:50 exam\n"
 
-fn with_files(scene: fn()) {
-  files = [("office", fixed_office), ("draft", crowded_draft)]
-  scenarios.run(main, autostart: false, files: files.map(x => (x.0, x.1.bytes)), scene)
+// Runs the scene on a simulated machine that has the program, and the files "office" and "draft".
+fn with_files(office_text: [u8], draft_text: [u8], scene: fn()) {
+  files = [("office", office_text), ("draft", draft_text)]
+  scenarios.run(main, autostart: false, files: files, scene)
 }
 
 fn refusal(message: Str) -> CommandResult {
@@ -37,7 +38,7 @@ fn refusal(message: Str) -> CommandResult {
 }
 
 test "timeline shows each step and wait" with scenarios {
-  with_files(() => {
+  with_files(fixed_office, crowded_draft, () => {
     expect run_command("timeline office draft") == CommandResult {
       stdout: """
         09:00 cleaning: on time, chair 1, kit set 1
@@ -66,7 +67,7 @@ test "timeline shows each step and wait" with scenarios {
 }
 
 test "replay reports the waits, the overtime and the causes" with scenarios {
-  with_files(() => {
+  with_files(fixed_office, crowded_draft, () => {
     expect run_command("replay office draft --days 3") == CommandResult {
       stdout: """
         Rehearsed 3 days of 5 visits. Lengths are averages, in minutes.
@@ -110,8 +111,7 @@ test "replay reports the waits, the overtime and the causes" with scenarios {
 }
 
 test "revise prints the new template beside the draft" with scenarios {
-  with_files(() => {
-    write_file("draft", "09:00 cleaning\n09:30 cleaning\n12:50 exam\n")
+  with_files(fixed_office, "09:00 cleaning\n09:30 cleaning\n12:50 exam\n", () => {
     expect run_command("revise office draft --days 3") == CommandResult {
       stdout: """
         Rehearsed 3 days of 3 visits. Lengths are averages, in minutes.
@@ -172,9 +172,8 @@ const two_chair_office = """
 
 test "a draft that breaks the lunch limit is told apart from a revision that keeps it"
     with scenarios {
-  with_files(() => {
-    write_file("office", two_chair_office)
-    write_file("draft", "10:50 cleaning\n10:50 cleaning\n12:40 cleaning\n12:40 cleaning\n")
+  draft = "10:50 cleaning\n10:50 cleaning\n12:40 cleaning\n12:40 cleaning\n"
+  with_files(two_chair_office, draft, () => {
     outcome = run_command("revise office draft --days 2")
     output = outcome.stdout
     expect outcome.exit_code == 0
@@ -194,10 +193,9 @@ test "a draft that breaks the lunch limit is told apart from a revision that kee
 }
 
 test "a day that ends exactly on the lunch limit is reported as keeping it" with scenarios {
-  with_files(() => {
-    (limit, share, verb) = each((11, "100.0%", "keeps"), (10, "0.0%", "breaks"))
-    write_file("office", two_chair_office.replace("lunch-limit 5", "lunch-limit {limit}"))
-    write_file("draft", "10:50 cleaning\n")
+  (limit, share, verb) = each((11, "100.0%", "keeps"), (10, "0.0%", "breaks"))
+  office = two_chair_office.replace("lunch-limit 5", "lunch-limit {limit}")
+  with_files(office, "10:50 cleaning\n", () => {
     output = run_command("replay office draft --days 2").stdout
     expect figures(output, "Expected", "Days at most {limit} min into lunch") == [share]
     expect output.contains("\nThe draft {verb} the lunch limit")
@@ -205,22 +203,18 @@ test "a day that ends exactly on the lunch limit is reported as keeping it" with
 }
 
 test "timeline names the right hygienist, set and cause when there are several" with scenarios {
-  with_files(() => {
-    write_file(
-      "office",
-      two_chair_office.replace("chairs 2", "chairs 4") + """
+  office = two_chair_office.replace("chairs 2", "chairs 4") + """
 
-        set mirror count 3 sterilize 0
-        set scaler count 1 sterilize 5
-        visit check
-          step look 5 hygienist mirror
-          step rest 5 nobody
-          step advise 30 hygienist
-        visit scaling
-          step scale 10 hygienist mirror scaler
-        """,
-    )
-    write_file("draft", "09:00 check\n09:00 check\n09:00 scaling\n09:00 scaling\n")
+    set mirror count 3 sterilize 0
+    set scaler count 1 sterilize 5
+    visit check
+      step look 5 hygienist mirror
+      step rest 5 nobody
+      step advise 30 hygienist
+    visit scaling
+      step scale 10 hygienist mirror scaler
+    """
+  with_files(office, "09:00 check\n09:00 check\n09:00 scaling\n09:00 scaling\n", () => {
     expect run_command("timeline office draft") == CommandResult {
       stdout: """
         09:00 check: on time, chair 1, mirror set 1
@@ -260,14 +254,6 @@ const chancy_office = """
 
 const chancy_draft = "12:50 surgery\n"
 
-fn with_chancy_files(scene: fn()) {
-  with_files(() => {
-    write_file("office", chancy_office)
-    write_file("draft", chancy_draft)
-    scene()
-  })
-}
-
 // How long the surgery takes on one numbered day.
 fn surgery_length(seed: Int, day_number: Int) -> Int {
   clinic = office_file.parse(chancy_office)
@@ -289,7 +275,7 @@ fn figures(output: Str, heading: Str, label: Str) -> List<Text> {
 
 test "timeline shows the day that --seed and --day name" (seed: Int, day_number: Days)
     with scenarios {
-  with_chancy_files(() => {
+  with_files(chancy_office, chancy_draft, () => {
     leaves = clock.format(770 + surgery_length(seed, day_number))
     expect run_command("timeline office draft --seed {seed} --day {day_number}").stdout
       == "12:50 surgery: on time, chair 1\n  12:50-{leaves}  cut (dentist)\n"
@@ -297,7 +283,7 @@ test "timeline shows the day that --seed and --day name" (seed: Int, day_number:
 }
 
 test "replay rehearses the first days of its --seed" (seed: Int) with scenarios {
-  with_chancy_files(() => {
+  with_files(chancy_office, chancy_draft, () => {
     output = run_command("replay office draft --days 2 --seed {seed}").stdout
     expect figures(output, "Expected", "Overtime") == [average_beyond(10, seed, 1)]
     expect figures(output, "If nobody came late", "Overtime") == [average_beyond(10, seed, 1)]
@@ -307,7 +293,7 @@ test "replay rehearses the first days of its --seed" (seed: Int) with scenarios 
 
 test "revise searches the first days of its --seed, and tries the result on the next" (seed: Int)
     with scenarios {
-  with_chancy_files(() => {
+  with_files(chancy_office, chancy_draft, () => {
     // The morning is too short for it, so the visit ends up at 12:00, an hour before closing.
     output = run_command("revise office draft --days 2 --seed {seed}").stdout
     expect figures(output, "Expected", "Overtime")
@@ -318,7 +304,7 @@ test "revise searches the first days of its --seed, and tries the result on the 
 }
 
 test "a command with no options uses seed 1, and day 1 or 1,000 days" with scenarios {
-  with_chancy_files(() => {
+  with_files(chancy_office, chancy_draft, () => {
     (command, defaults) = each(
       ("timeline", "--seed 1 --day 1"),
       ("replay", "--seed 1 --days 1000"),
@@ -330,13 +316,10 @@ test "a command with no options uses seed 1, and day 1 or 1,000 days" with scena
 }
 
 test "revise chooses its template by the days that it reports on" (seed: Int) with scenarios {
-  with_chancy_files(() => {
-    // How far apart two visits have to be depends on how long the first takes on those days.
-    office_text = chancy_office.replace("250-300-900", "1-1-110")
-    draft_text = "09:00 surgery\n09:00 surgery\n"
-    write_file("office", office_text)
-    write_file("draft", draft_text)
-
+  // How far apart two visits have to be depends on how long the first takes on those days.
+  office_text = chancy_office.replace("250-300-900", "1-1-110")
+  draft_text = "09:00 surgery\n09:00 surgery\n"
+  with_files(office_text, draft_text, () => {
     clinic = office_file.parse(office_text)
     draft = template.parse(clinic, draft_text)
     days = [luck.draw(clinic, draft, seed, 1), luck.draw(clinic, draft, seed, 2)]
@@ -346,7 +329,7 @@ test "revise chooses its template by the days that it reports on" (seed: Int) wi
 }
 
 test "a revised template can be saved and used as the next draft" with scenarios {
-  with_files(() => {
+  with_files(fixed_office, crowded_draft, () => {
     revised = run_command("revise office draft --days 3 --template-only")
     expect revised.exit_code == 0 and revised.stdout != crowded_draft
     expect revised.stdout.lines().map(line => line[6..]).sorted()
@@ -358,8 +341,7 @@ test "a revised template can be saved and used as the next draft" with scenarios
 }
 
 test "a comment in a draft with CR line ends doesn't swallow the bookings after it" with scenarios {
-  with_files(() => {
-    write_file("draft", "09:00 exam  # a regular\r09:30 exam\r10:00 exam\r")
+  with_files(fixed_office, "09:00 exam  # a regular\r09:30 exam\r10:00 exam\r", () => {
     expect run_command("revise office draft --days 1 --template-only")
       == CommandResult { stdout: "09:00 exam\n09:30 exam\n10:00 exam\n" }
   })
@@ -367,9 +349,7 @@ test "a comment in a draft with CR line ends doesn't swallow the bookings after 
 
 test "a lunch limit that isn't reached leaves the draft as it was, and exits with 1"
     with scenarios {
-  with_files(() => {
-    write_file("office", samples.stuck_office)
-    write_file("draft", samples.stuck_draft)
+  with_files(samples.stuck_office, samples.stuck_draft, () => {
     expect run_command("revise office draft --days 3 --template-only") == CommandResult {
       exit_code: 1,
       stdout: samples.stuck_draft,
@@ -386,12 +366,20 @@ test "a lunch limit that isn't reached leaves the draft as it was, and exits wit
 }
 
 test "bad input is refused, with its file and line" with scenarios {
-  with_files(() => {
-    write_file("off-grid", "09:00 exam\n09:05 exam\n")
-    write_file("empty", "")
-    expect run_command("timeline office off-grid")
-      == refusal("off-grid:2: 09:05 isn't on the 10-minute grid")
-    expect run_command("timeline empty draft") == refusal(`empty: there's no "hours" line`)
+  with_files(fixed_office, "09:00 exam\n09:05 exam\n", () => {
+    expect run_command("timeline office draft")
+      == refusal("draft:2: 09:05 isn't on the 10-minute grid")
+  })
+}
+
+test "a mistake that's on no one line is refused with just its file" with scenarios {
+  with_files("", crowded_draft, () => {
+    expect run_command("timeline office draft") == refusal(`office: there's no "hours" line`)
+  })
+}
+
+test "a missing file and a bad option are refused" with scenarios {
+  with_files(fixed_office, crowded_draft, () => {
     expect run_command("timeline office nowhere") == refusal("nowhere: no such file or folder")
     expect run_command("timeline office draft --day 0").exit_code == 2
   })
@@ -402,42 +390,45 @@ test "a damaged office is refused or replayed, and never crashes" (position: u16
   var damaged = copy fixed_office.bytes
   index = Int(position) % damaged.size
   if new_byte is some(byte) { damaged[index] = byte } else { damaged.truncate(index) }
-  with_files(() => {
-    write_file("office", damaged)
+  with_files(damaged, crowded_draft, () => {
     outcome = run_command("{each("timeline", "replay --days 2")} office draft")
     expect outcome.exit_code == if outcome.stdout.is_empty() { 2 } else { 0 }
   })
 }
 
 test "a reader that goes away ends the tool with 141" with scenarios {
-  with_files(() => {
+  with_files(fixed_office, crowded_draft, () => {
     process = start_command("timeline office draft")
     process.close_output()
     expect process.wait_for_exit(1m) == 141
   })
 }
 
-const half_hour_office = """
-  hours 09:00-15:00
-  lunch 12:00-13:00
-  lunch-limit 0 100%
-  grid 30
-  chairs 2
-  hygienists 1
+// The file of an office that books on the half hour, and may never run into lunch. `rest` has its
+// visits, and any other lines.
+fn half_hour_office(rest: Str, chairs: Int = 2, hygienists: Int = 1) -> Text {
+  """
+    hours 09:00-15:00
+    lunch 12:00-13:00
+    lunch-limit 0 100%
+    grid 30
+    chairs {chairs}
+    hygienists {hygienists}
+    {rest}
+
+    """
+}
+
+const exams_and_crowns = half_hour_office("""
   overtime-weight 1
   visit exam
     step look 30 dentist
   visit crown
     step fit 60 dentist
-  """
+  """)
 
-fn with_draft(draft: Str, scene: fn()) {
-  with_files(() => {
-    write_file("office", half_hour_office)
-    write_file("draft", draft)
-    scene()
-  })
-}
+// Each exam keeps the only chair for most of two slots.
+const long_exams = half_hour_office("visit exam\nstep look 50 dentist", chairs: 1, hygienists: 0)
 
 test "revise names each patient, and gives their own draft time" with scenarios {
   draft = """
@@ -445,7 +436,7 @@ test "revise names each patient, and gives their own draft time" with scenarios 
     09:00 exam for Ito window 08:45-09:40
     13:00 crown
     """
-  with_draft(draft, () => {
+  with_files(exams_and_crowns, draft, () => {
     expect run_command("revise office draft --days 10") == CommandResult {
       stdout: """
         Rehearsed 10 days of 3 visits. Lengths are averages, in minutes.
@@ -496,7 +487,7 @@ test "a saved template keeps each name, fixed and range" with scenarios {
     9:00 crown for 佐藤 fixed
     9:00  exam for 伊藤 window 10:20-10:40  9:00-9:00 # by phone
     """
-  with_draft(draft, () => {
+  with_files(exams_and_crowns, draft, () => {
     expect run_command("revise office draft --days 10 --template-only") == CommandResult {
       stdout: """
         09:00 crown for 佐藤 fixed
@@ -512,7 +503,7 @@ test "a patient stays put if their only other slot would break the lunch limit" 
     09:00 crown for Ito window 09:00-09:00 11:30-12:30
     09:00 crown for Sato fixed
     """
-  with_draft(draft, () => {
+  with_files(exams_and_crowns, draft, () => {
     expect run_command("revise office draft --days 10 --template-only") == CommandResult {
       stdout: """
         09:00 crown for Ito window 09:00-09:00 11:30-12:30
@@ -530,7 +521,7 @@ test "timeline names each patient, in the order that they're served" with scenar
     09:00 exam for Sato fixed
     09:00 exam
     """
-  with_draft(draft, () => {
+  with_files(exams_and_crowns, draft, () => {
     expect run_command("timeline office draft") == CommandResult {
       stdout: """
         09:00 exam: on time, chair 1
@@ -553,7 +544,7 @@ test "timeline names each patient, in the order that they're served" with scenar
 }
 
 test "replay has a column of patients if any booking is named" with scenarios {
-  with_draft("09:00 exam for 伊藤\n09:00 exam\n", () => {
+  with_files(exams_and_crowns, "09:00 exam for 伊藤\n09:00 exam\n", () => {
     expect run_command("replay office draft --days 1").stdout.lines()[2..5] == [
       "Time   Visit  Patient  Wait  Mostly for",
       "09:00  exam             0.0",
@@ -563,7 +554,8 @@ test "replay has a column of patients if any booking is named" with scenarios {
 }
 
 test "a booking outside its own window is refused, with its file and line" with scenarios {
-  with_draft("09:00 exam for Sato\n10:00 exam for Ito window 09:00-09:59 10:01-11:00\n", () => {
+  draft = "09:00 exam for Sato\n10:00 exam for Ito window 09:00-09:59 10:01-11:00\n"
+  with_files(exams_and_crowns, draft, () => {
     expect run_command("replay office draft") == refusal("draft:2: 10:00 is outside Ito's window")
   })
 }
@@ -575,7 +567,7 @@ test "one patient is moved a long way, and not three a short way" with scenarios
     09:30 exam for Kato window 09:00-10:30
     10:00 exam for Mori window 09:00-10:30
     """
-  with_draft(draft, () => {
+  with_files(exams_and_crowns, draft, () => {
     expect run_command("revise office draft --days 10 --template-only") == CommandResult {
       stdout: """
         09:00 exam for Abe fixed
@@ -595,7 +587,7 @@ test "the one move that's allowed goes where it helps most" with scenarios {
     13:00 crown for Kato fixed
     13:00 crown for Mori window 13:00-14:00
     """
-  with_draft(draft, () => {
+  with_files(exams_and_crowns, draft, () => {
     expect run_command("revise office draft --days 10 --template-only --max-moves 1")
       == CommandResult {
         stdout: """
@@ -614,7 +606,7 @@ test "too few moves to mend lunch leave the draft as it was, with exit code 1" w
     11:30 crown for Sato
     11:30 crown
     """
-  with_draft(draft, () => {
+  with_files(exams_and_crowns, draft, () => {
     expect run_command("revise office draft --days 10 --template-only --max-moves 1")
       == CommandResult {
         exit_code: 1,
@@ -629,7 +621,7 @@ test "too few moves to mend lunch leave the draft as it was, with exit code 1" w
 }
 
 test "--max-moves takes any whole number from 0, and limits unnamed bookings too" with scenarios {
-  with_draft("09:00 exam\n09:00 exam\n09:00 exam\n", () => {
+  with_files(exams_and_crowns, "09:00 exam\n09:00 exam\n09:00 exam\n", () => {
     for (limit, moved) in [(0, 0), (1, 1), (2, 2), (Int.max_value(), 2)] {
       outcome = run_command("revise office draft --days 1 --max-moves {limit}")
       expect outcome.exit_code == 0 and outcome.stdout.lines()[2] == "Bookings moved: {moved} of 3."
@@ -641,33 +633,15 @@ test "--max-moves takes any whole number from 0, and limits unnamed bookings too
   })
 }
 
-// One dentist, two chairs and 20-minute exams, each of which needs a basic set.
-fn exam_office(basic_sets: Str) -> Text {
-  """
-    hours 09:00-15:00
-    lunch 12:00-13:00
-    lunch-limit 0 100%
-    grid 30
-    chairs 2
-    hygienists 1
-    set basic {basic_sets}
-    visit exam
-      step look 20 dentist basic
-
-    """
-}
-
-fn with_office(office: Str, draft: Str, scene: fn()) {
-  with_draft(draft, () => {
-    write_file("office", office)
-    scene()
-  })
+// Each exam takes 20 minutes and a basic set. `terms` is the rest of that set's line.
+fn exams_with_sets(terms: Str) -> Text {
+  half_hour_office("set basic {terms}\nvisit exam\nstep look 20 dentist basic")
 }
 
 test "a round brings back every used set, in time to seat a patient that minute" with scenarios {
-  office = exam_office("count 2 sterilize 10 restock 60")
+  office = exams_with_sets("count 2 sterilize 10 restock 60")
   draft = "09:00 exam\n09:00 exam\n09:30 exam for Ito\n10:00 exam\n"
-  with_office(office, draft, () => {
+  with_files(office, draft, () => {
     expect run_command("timeline office draft") == CommandResult {
       stdout: """
         09:00 exam: on time, chair 1, basic set 1
@@ -688,9 +662,9 @@ test "a round brings back every used set, in time to seat a patient that minute"
 }
 
 test "rounds are counted from opening, and go on through lunch and after closing" with scenarios {
-  office = exam_office("count 1 sterilize 10 restock 45").replace("09:00", "09:10")
+  office = exams_with_sets("count 1 sterilize 10 restock 45").replace("09:00", "09:10")
   draft = "11:40 exam\n11:40 exam\n13:00 exam\n13:30 exam\n14:30 exam\n14:30 exam\n"
-  with_office(office, draft, () => {
+  with_files(office, draft, () => {
     expect run_command("timeline office draft") == CommandResult {
       stdout: """
         11:40 exam: on time, chair 1, basic set 1
@@ -715,9 +689,9 @@ test "rounds are counted from opening, and go on through lunch and after closing
 }
 
 test "a set whose step ends on the minute of a round misses it" with scenarios {
-  office = exam_office("count 1 sterilize 10 restock 30").replace("look 20", "look 30")
+  office = exams_with_sets("count 1 sterilize 10 restock 30").replace("look 20", "look 30")
   draft = "09:00 exam\n09:30 exam\n"
-  with_office(office, draft, () => {
+  with_files(office, draft, () => {
     expect run_command("timeline office draft") == CommandResult {
       stdout: """
         09:00 exam: on time, chair 1, basic set 1
@@ -732,7 +706,7 @@ test "a set whose step ends on the minute of a round misses it" with scenarios {
 }
 
 test "a kind of set with no rounds is back as soon as it's sterile" with scenarios {
-  office = exam_office("count 1 sterilize 10 restock 60") + """
+  office = exams_with_sets("count 1 sterilize 10 restock 60") + """
     set handpiece count 1 sterilize 25
     visit filling
       step numb 10 dentist basic
@@ -742,7 +716,7 @@ test "a kind of set with no rounds is back as soon as it's sterile" with scenari
       step grind 10 dentist handpiece
     """
   draft = "09:00 filling\n09:30 exam\n09:30 adjust\n"
-  with_office(office, draft, () => {
+  with_files(office, draft, () => {
     expect run_command("timeline office draft") == CommandResult {
       stdout: """
         09:00 filling: on time, chair 1, basic set 1, handpiece set 1
@@ -764,9 +738,9 @@ test "a kind of set with no rounds is back as soon as it's sterile" with scenari
 }
 
 test "replay counts the wait for a round as a wait for a sterile set" with scenarios {
-  office = exam_office("count 1 sterilize 10 restock 60")
+  office = exams_with_sets("count 1 sterilize 10 restock 60")
   draft = "09:00 exam\n09:30 exam\n"
-  with_office(office, draft, () => {
+  with_files(office, draft, () => {
     expect run_command("replay office draft --days 10") == CommandResult {
       stdout: """
         Rehearsed 10 days of 2 visits. Lengths are averages, in minutes.
@@ -804,9 +778,9 @@ test "replay counts the wait for a round as a wait for a sterile set" with scena
 }
 
 test "revise moves a patient to the round that brings their set" with scenarios {
-  office = exam_office("count 1 sterilize 10 restock 60")
+  office = exams_with_sets("count 1 sterilize 10 restock 60")
   draft = "09:00 exam for Sato fixed\n09:30 exam for Ito window 09:00-10:00\n"
-  with_office(office, draft, () => {
+  with_files(office, draft, () => {
     expect run_command("revise office draft --days 10 --template-only") == CommandResult {
       stdout: """
         09:00 exam for Sato fixed
@@ -819,27 +793,14 @@ test "revise moves a patient to the round that brings their set" with scenarios 
 
 test "restock with 0 or no minutes is refused, with its file and line" with scenarios {
   (minutes, problem) = each(("0", `found "0"`), ("", "the line ends"))
-  with_office(exam_office("count 1 sterilize 10 restock {minutes}"), "09:00 exam\n", () => {
+  with_files(exams_with_sets("count 1 sterilize 10 restock {minutes}"), "09:00 exam\n", () => {
     expect run_command("replay office draft")
       == refusal("office:7: expected a whole number from 1 to 1440, but {problem}")
   })
 }
 
-// One chair and 50-minute exams.
-const one_chair_office = """
-  hours 09:00-15:00
-  lunch 12:00-13:00
-  lunch-limit 0 100%
-  grid 30
-  chairs 1
-  hygienists 0
-  visit exam
-    step look 50 dentist
-
-  """
-
 test "a # that's joined to a patient's name is refused, with its file and line" with scenarios {
-  with_office(one_chair_office, "09:00 exam for Ito fixed\n09:00 exam for Sato#2 fixed\n", () => {
+  with_files(long_exams, "09:00 exam for Ito fixed\n09:00 exam for Sato#2 fixed\n", () => {
     expect run_command("revise office draft --days 10 --template-only")
       == refusal(`draft:2: "Sato#2" has a # in it, but a comment needs a space before it`)
   })
@@ -847,36 +808,35 @@ test "a # that's joined to a patient's name is refused, with its file and line" 
 
 test "a full-width # that's joined to a set's name is refused too" with scenarios {
   sets = "set basic count 1 sterilize 10\nset scaler count 1 sterilize 10\n"
-  office =
-    one_chair_office.replace("visit", sets + "visit").replace("dentist", "dentist basic＃2 scaler")
-  with_office(office, "09:00 exam\n", () => {
+  office = long_exams.replace("visit", sets + "visit").replace("dentist", "dentist basic＃2 scaler")
+  with_files(office, "09:00 exam\n", () => {
     expect run_command("replay office draft --days 10")
       == refusal(`office:10: "basic＃2" has a # in it, but a comment needs a space before it`)
   })
 }
 
 test "a saved template spells each patient as the draft did" with scenarios {
-  office = one_chair_office.replace("look 50", "N₂O ５０")
+  office = long_exams.replace("look 50", "N₂O ５０")
   draft = """
     #book#2
     ０９：００　exam for \u{fa19}田 ｆｉｘｅｄ　＃電話#2
     10:00 exam for ｻﾄｳ② #2 fixed
     """
-  with_office(office, draft, () => {
+  with_files(office, draft, () => {
     expect run_command("revise office draft --days 10 --template-only")
       == CommandResult { stdout: "09:00 exam for \u{fa19}田 fixed\n10:00 exam for ｻﾄｳ②\n" }
   })
 }
 
 test "two spellings of one name are still one patient" with scenarios {
-  with_office(one_chair_office, "09:00 exam for サトウ\n10:00 exam for ｻﾄｳ\n", () => {
+  with_files(long_exams, "09:00 exam for サトウ\n10:00 exam for ｻﾄｳ\n", () => {
     expect run_command("replay office draft --days 10")
       == refusal(`draft:2: "サトウ" is booked twice`)
   })
 }
 
 test "a length with a superscript digit is refused, with its file and line" with scenarios {
-  with_office(one_chair_office.replace("look 50", "look 5²"), "09:00 exam\n", () => {
+  with_files(long_exams.replace("look 50", "look 5²"), "09:00 exam\n", () => {
     wanted = "minutes from 1 to 1440, such as 10, or shortest-usual-longest, such as 5-10-20"
     expect run_command("timeline office draft")
       == refusal("office:8: expected {wanted}, but found \"5²\"")
@@ -904,7 +864,7 @@ test "every command prints a patient's name just as it was typed" (letters: List
     name.push_char(Char.of(kind.first + offset % kind.count) else panic("it's a character"))
   }
 
-  with_office(one_chair_office, "09:00 exam for {name}\n", () => {
+  with_files(long_exams, "09:00 exam for {name}\n", () => {
     for command in [
       "timeline",
       "replay --days 1",
@@ -989,7 +949,7 @@ test "a lunch limit that one call meets is met, though rarer days run over by mo
       step scale 30 hygienist
     """
   cleanings = "11:30 cleaning for Abe\n11:30 cleaning for Kato\n11:30 cleaning for Mori\n"
-  with_office(office, "11:30 exam for Ito window 11:20-11:30\n" + cleanings, () => {
+  with_files(office, "11:30 exam for Ito window 11:20-11:30\n" + cleanings, () => {
     ito = "11:20 exam for Ito window 11:20-11:30\n"
     expect run_command("revise office draft --template-only --max-moves 1 --seed 3")
       == CommandResult { stdout: ito + cleanings }
@@ -1000,21 +960,16 @@ test "a lunch limit that one call meets is met, though rarer days run over by mo
 }
 
 test "the only move goes to a rare delay that costs more than a daily one" with scenarios {
-  office = """
-    hours 09:00-15:00
-    lunch 12:00-13:00
-    lunch-limit 0 100%
-    grid 30
-    chairs 2
-    hygienists 0
+  visits = """
     visit exam
       step look 31 dentist
     visit crown
       late 2% 60
       step fit 60 dentist
     """
+  office = half_hour_office(visits, hygienists: 0)
   exams = "09:00 exam for Abe fixed\n09:30 exam for Ito\n"
-  with_office(office, exams + "14:00 crown for Kato window 13:00-14:00\n", () => {
+  with_files(office, exams + "14:00 crown for Kato window 13:00-14:00\n", () => {
     expect run_command("revise office draft --template-only --max-moves 1 --seed 13")
       == CommandResult { stdout: exams + "13:00 crown for Kato window 13:00-14:00\n" }
   })
@@ -1026,7 +981,7 @@ test "a patient isn't phoned for a move that gains nothing" with scenarios {
     11:00 exam for Ito window 10:30-11:00 13:00-13:00
     11:30 exam for Kato window 11:00-11:30
     """
-  with_office(one_chair_office, draft, () => {
+  with_files(long_exams, draft, () => {
     expect run_command("revise office draft --days 10 --template-only") == CommandResult {
       stdout: """
         09:30 exam for Abe window 09:00-09:30
