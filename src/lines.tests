@@ -1,3 +1,6 @@
+import ./office_file
+import ./template
+
 fn only_line(text: Str) -> Line { split(text)[0] }
 
 test "blank lines and comments are skipped, but still counted" {
@@ -114,4 +117,61 @@ test "each word before a comment is read whole, or else its line is refused" (
     expect split(text)[1..].flat_map(line => line.words.map(word => "{word}"))
       == before_comment.map(word => "a{word.tail()}")
   }
+}
+
+test "any digit in either file may be full-width, but not superscript or subscript" {
+  office_text = """
+    hours 09:00-15:00
+    lunch 12:00-13:00
+    lunch-limit 5 87%
+    grid 30
+    chairs 2
+    hygienists 1
+    walk 1
+    turnover 4
+    overtime-weight 3
+    set kit count 2 sterilize 10 restock 60
+    visit exam
+      missed 8%
+      late 25% 1-5-15
+      step look 50 dentist
+      step rinse 2-3-6 nobody
+    """
+  draft_text = "09:00 exam\n10:30 exam for Ito window 09:47-10:58 13:26-14:00"
+  clinic = office_file.parse(office_text)
+  draft = template.parse(clinic, draft_text)
+
+  for (_, text) in with_each_digit_from("０１２３４５６７８９", office_text) {
+    expect office_file.parse(text) == clinic
+  }
+
+  for (_, text) in with_each_digit_from("０１２３４５６７８９", draft_text) {
+    expect template.parse(clinic, text) == draft
+  }
+
+  digits = each("⁰¹²³⁴⁵⁶⁷⁸⁹", "₀₁₂₃₄₅₆₇₈₉")
+  for (number, text) in with_each_digit_from(digits, office_text) {
+    expect refused_line(() => office_file.parse(text)) == number
+  }
+
+  for (number, text) in with_each_digit_from(digits, draft_text) {
+    expect refused_line(() => template.parse(clinic, text)) == number
+  }
+}
+
+// Returns each way to write one of the text's digits in another form, with that line's number.
+fn with_each_digit_from(digits: Str, text: Str) -> List<(Int, Text)> {
+  var texts = List<(Int, Text)>()
+  for at, byte in text.bytes {
+    digit = byte.to_digit(10) else continue
+    line = text[..at].count("\n") + 1
+    texts.push((line, "{text[..at]}{digits.char_list()[digit]}{text[at + 1..]}"))
+  }
+
+  texts
+}
+
+fn refused_line<T>(parse: fn() -> T fails Mistake) -> Int? {
+  _ = parse() catch mistake { return mistake.line }
+  none
 }
