@@ -1,7 +1,7 @@
 // How the two files are read, written back and refused.
 import server/scenarios { CommandResult, run_command }
 import ../main { refusal, with_files }
-import ./offices { crowded_draft, exams_and_crowns, fixed_office, long_exams }
+import ./offices { crowded_draft, evening_exams, exams_and_crowns, fixed_office, long_exams }
 
 test "a comment in a draft with CR line ends doesn't swallow the bookings after it" with scenarios {
   with_files(fixed_office, "09:00 exam  # a regular\r09:30 exam\r10:00 exam\r", () => {
@@ -36,6 +36,21 @@ test "a saved template spells each patient as the draft did" with scenarios {
   with_files(office, draft, () => {
     expect run_command("revise office draft --days 10 --template-only")
       == CommandResult { stdout: "09:00 exam for \u{fa19}田 fixed\n10:00 exam for ｻﾄｳ②\n" }
+  })
+}
+
+test "a circled digit is the ordinary one, in a visit's name and in a length" with scenarios {
+  office = long_exams.replace("exam", "根管治療①").replace("look 50", "treat ㉚")
+  with_files(office, "09:00 根管治療① for O´Brien # by phone\r09:30 根管治療1\r", () => {
+    expect run_command("timeline office draft") == CommandResult {
+      stdout: """
+        09:00 根管治療1 for O´Brien: on time, chair 1
+          09:00-09:30  treat (dentist)
+        09:30 根管治療1: on time, chair 1
+          09:30-10:00  treat (dentist)
+
+        """,
+    }
   })
 }
 
@@ -90,6 +105,13 @@ test "bad input is refused, with its file and line" with scenarios {
 test "a mistake that's on no one line is refused with just its file" with scenarios {
   with_files("", crowded_draft, () => {
     expect run_command("timeline office draft") == refusal(`office: there's no "hours" line`)
+  })
+}
+
+test "a booking after lunch is refused unless it's on a grid that starts then" with scenarios {
+  with_files(evening_exams, "20:30 exam\n22:00 exam\n", () => {
+    expect run_command("replay office draft")
+      == refusal("draft:2: 22:00 isn't on the 30-minute grid")
   })
 }
 

@@ -62,3 +62,7 @@ pub const exams_and_crowns = half_hour_office("""
 // Each exam keeps the only chair for most of two slots.
 pub const long_exams =
   half_hour_office("visit exam\nstep look 50 dentist", chairs: 1, hygienists: 0)
+
+// The same, but open until midnight. Lunch is short, so the later slots are 21:10, 21:40 and so on.
+pub const evening_exams =
+  long_exams.replace("09:00-15:00", "20:00-24:00").replace("12:00-13:00", "21:00-21:10")

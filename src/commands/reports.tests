@@ -1,7 +1,7 @@
 // The reports that `replay` and `revise` print.
 import server/scenarios { CommandResult, run_command }
 import ../main { figures, with_files }
-import ./offices { crowded_draft, exams_and_crowns, fixed_office, two_chair_office }
+import ./offices { crowded_draft, exams_and_crowns, fixed_office, long_exams, two_chair_office }
 
 test "replay reports the waits, the overtime and the causes" with scenarios {
   with_files(fixed_office, crowded_draft, () => {
@@ -41,6 +41,46 @@ test "replay reports the waits, the overtime and the causes" with scenarios {
           Days at most 5 min into lunch   100.0%
 
         The draft keeps the lunch limit (at most 5 min into lunch on 100% of days).
+
+        """,
+    }
+  })
+}
+
+test "replay reports a draft that breaks the lunch limit, and still exits with 0" with scenarios {
+  office = long_exams + "visit recall\nmissed 100%\nstep look 5 dentist\n"
+  with_files(office, "10:00 recall\n11:30 exam\n11:30 exam\n", () => {
+    expect run_command("replay office draft --days 10") == CommandResult {
+      stdout: """
+        Rehearsed 10 days of 3 visits. Lengths are averages, in minutes.
+
+        Time   Visit   Wait  Mostly for
+        10:00  recall     -
+        11:30  exam     0.0
+        11:30  exam    50.0  a chair
+
+        Expected                         Draft
+          Wait per patient                25.0
+          Patients who wait over 15 min  50.0%
+          Overtime                         0.0
+          Days with overtime              0.0%
+          Lunch overrun                   70.0
+          Days at most 0 min into lunch   0.0%
+
+        Waiting per day, by cause  Draft
+          For a chair               50.0
+
+        If nobody came late              Draft
+          Wait per patient                25.0
+          Overtime                         0.0
+          Days at most 0 min into lunch   0.0%
+
+        If each step took its usual time  Draft
+          Wait per patient                 25.0
+          Overtime                          0.0
+          Days at most 0 min into lunch    0.0%
+
+        The draft breaks the lunch limit (at most 0 min into lunch on 100% of days).
 
         """,
     }
@@ -186,5 +226,62 @@ test "a draft that breaks the lunch limit is told apart from a revision that kee
       "The draft breaks the lunch limit (at most 5 min into lunch on 100% of days).",
       "The revised template keeps the lunch limit (at most 5 min into lunch on 100% of days).",
     ]
+  })
+}
+
+test "a swap is reported as one change and two moves" with scenarios {
+  office = """
+    hours 09:00-13:00
+    lunch 09:55-12:00
+    lunch-limit 10 100%
+    grid 60
+    chairs 1
+    hygienists 0
+    visit crown
+      step fit 60 dentist
+    visit exam
+      step look 50 dentist
+    """
+  with_files(office, "09:00 crown\n12:00 exam\n", () => {
+    expect run_command("revise office draft --days 10") == CommandResult {
+      stdout: """
+        Rehearsed 10 days of 2 visits. Lengths are averages, in minutes.
+        Kept 1 change, and rejected 0 for breaking the lunch limit.
+        Bookings moved: 2 of 2.
+
+        Time   Visit  Was    Wait  Mostly for
+        09:00  exam   12:00   0.0
+        12:00  crown  09:00   0.0
+
+        Expected                           Draft  Revised
+          Wait per patient                   0.0      0.0
+          Patients who wait over 15 min     0.0%     0.0%
+          Overtime                           0.0      0.0
+          Days with overtime                0.0%     0.0%
+          Lunch overrun                      5.0      0.0
+          Days at most 10 min into lunch  100.0%   100.0%
+
+        Nobody waited.
+
+        If nobody came late                Draft  Revised
+          Wait per patient                   0.0      0.0
+          Overtime                           0.0      0.0
+          Days at most 10 min into lunch  100.0%   100.0%
+
+        If each step took its usual time   Draft  Revised
+          Wait per patient                   0.0      0.0
+          Overtime                           0.0      0.0
+          Days at most 10 min into lunch  100.0%   100.0%
+
+        On days that the search didn't see   Draft  Revised
+          Wait per patient                     0.0      0.0
+          Overtime                             0.0      0.0
+          Days at most 10 min into lunch    100.0%   100.0%
+
+        The draft keeps the lunch limit (at most 10 min into lunch on 100% of days).
+        The revised template keeps the lunch limit (at most 10 min into lunch on 100% of days).
+
+        """,
+    }
   })
 }

@@ -145,14 +145,17 @@ test "a lunch limit that one call meets is met, though rarer days run over by mo
   })
 }
 
+// How `revise --template-only` ends when it can't meet the lunch limit.
+fn gave_up(draft: Str) -> CommandResult {
+  message = "no changes were found that meet the lunch limit, so the draft is unchanged"
+  CommandResult { exit_code: 1, stdout: draft, stderr: "chairside: {message}\n" }
+}
+
 test "a lunch limit that isn't reached leaves the draft as it was, and exits with 1"
     with scenarios {
   with_files(samples.stuck_office, samples.stuck_draft, () => {
-    expect run_command("revise office draft --days 3 --template-only") == CommandResult {
-      exit_code: 1,
-      stdout: samples.stuck_draft,
-      stderr: "chairside: no changes were found that meet the lunch limit, so the draft is unchanged\n",
-    }
+    expect run_command("revise office draft --days 3 --template-only")
+      == gave_up(samples.stuck_draft)
 
     reported = run_command("revise office draft --days 3")
     expect reported.exit_code == 1
@@ -170,14 +173,13 @@ test "too few moves to mend lunch leave the draft as it was, with exit code 1" w
     """
   with_files(exams_and_crowns, draft, () => {
     expect run_command("revise office draft --days 10 --template-only --max-moves 1")
-      == CommandResult {
-        exit_code: 1,
-        stdout: """
-          11:30 crown
-          11:30 crown for Sato
+      == gave_up("11:30 crown\n11:30 crown for Sato\n")
+  })
+}
 
-          """,
-        stderr: "chairside: no changes were found that meet the lunch limit, so the draft is unchanged\n",
-      }
+test "--max-moves 0 moves nobody, even where one shift would mend lunch" with scenarios {
+  with_files(long_exams, "11:30 exam for Ito\n", () => {
+    expect run_command("revise office draft --days 10 --template-only --max-moves 0")
+      == gave_up("11:30 exam for Ito\n")
   })
 }

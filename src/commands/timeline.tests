@@ -1,7 +1,9 @@
 // What `timeline` prints.
 import server/scenarios { CommandResult, run_command }
 import ../main { with_files }
-import ./offices { crowded_draft, exams_and_crowns, fixed_office, two_chair_office }
+import ./offices {
+  crowded_draft, evening_exams, exams_and_crowns, fixed_office, half_hour_office, two_chair_office,
+}
 
 test "timeline shows each step and wait" with scenarios {
   with_files(fixed_office, crowded_draft, () => {
@@ -93,6 +95,63 @@ test "timeline names each patient, in the order that they're served" with scenar
           09:00-10:00  waits for a chair
           10:00-10:30  waits for the dentist
           10:30-11:30  fit (dentist)
+
+        """,
+    }
+  })
+}
+
+test "timeline shows a late patient, a missed visit and a chair that's being wiped" with scenarios {
+  office = half_hour_office("""
+    walk 2
+    turnover 5
+    visit checkup
+      step scale 20 hygienist
+      step exam 5 both
+    visit filling
+      late 100% 10
+      step numb 3 dentist
+      step rest 5 nobody
+      step drill 15 dentist
+    visit recall
+      missed 100%
+      step look 5 dentist
+    """)
+  with_files(office, "09:00 checkup\n09:00 filling\n09:00 recall\n09:30 checkup\n", () => {
+    expect run_command("timeline office draft") == CommandResult {
+      stdout: """
+        09:00 checkup: on time, chair 1
+          09:00-09:20  scale (hygienist 1)
+          09:20-09:22  waits for the dentist to walk over
+          09:22-09:27  exam (dentist and hygienist 1)
+        09:00 filling: 10 min late, chair 2
+          09:10-09:12  waits for the dentist to walk over
+          09:12-09:15  numb (dentist)
+          09:15-09:20  rest
+          09:20-09:27  waits for the dentist
+          09:27-09:29  waits for the dentist to walk over
+          09:29-09:44  drill (dentist)
+        09:00 recall: missed
+        09:30 checkup: on time, chair 1
+          09:30-09:32  waits for a chair
+          09:32-09:52  scale (hygienist 1)
+          09:52-09:54  waits for the dentist to walk over
+          09:54-09:59  exam (dentist and hygienist 1)
+
+        """,
+    }
+  })
+}
+
+test "times after midnight go on from 24:00" with scenarios {
+  with_files(evening_exams, "23:40 exam\n23:40 exam\n", () => {
+    expect run_command("timeline office draft") == CommandResult {
+      stdout: """
+        23:40 exam: on time, chair 1
+          23:40-24:30  look (dentist)
+        23:40 exam: on time, chair 1
+          23:40-24:30  waits for a chair
+          24:30-25:20  look (dentist)
 
         """,
     }
