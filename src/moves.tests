@@ -2,7 +2,7 @@ import random
 import ./office { Office }
 import ./samples
 
-fn two_types() -> Office {
+fn types_a_and_b() -> Office {
   samples.short_day("chairs 1\nhygienists 0\nvisit a\nstep x 5 dentist\nvisit b\nstep x 9 dentist")
 }
 
@@ -16,7 +16,8 @@ test "a named booking is moved if it leaves its own time, and unnamed ones cover
     ("09:00 a for Abe, 09:10 a", "09:00 a, 09:10 a for Abe", 2),
     ("09:00 a for Abe, 09:00 a", "09:00 a for Abe, 09:00 a", 0),
   )
-  expect count(samples.bookings(two_types(), draft), samples.bookings(two_types(), plan)) == moved
+  expect count(samples.bookings(types_a_and_b(), draft), samples.bookings(types_a_and_b(), plan))
+    == moved
 }
 
 test "visits trade times to spare a call, if they're of one type and both can come" {
@@ -39,7 +40,7 @@ test "visits trade times to spare a call, if they're of one type and both can co
       "09:10 a for A window 09:00-09:10, 09:20 a",
     ),
   )
-  clinic = two_types()
+  clinic = types_a_and_b()
   expect without_needless_moves(samples.bookings(clinic, draft), samples.bookings(clinic, plan))
     == samples.bookings(clinic, traded)
 }

@@ -5,11 +5,36 @@ import ./office { Office, Staff }
 import ./office_file
 import ./template { Template }
 
-// An office that's open from 09:00 to 13:00, with lunch from 11:00 to 12:00, and a 10-minute grid.
-// `rest` has the lines that describe everything else.
-pub fn short_day(rest: Str, lunch_limit: Str = "10 90%") -> Office {
-  hours = "hours 09:00-13:00\nlunch 11:00-12:00\ngrid 10\nlunch-limit {lunch_limit}\n"
-  office_file.parse(hours + rest) catch e { panic("{e.message}") }
+const short_hours = "hours 09:00-13:00, lunch 11:00-12:00, grid 10"
+
+// An office that's only open for a few hours. `hours` has those lines of its file, separated by
+// commas, and `rest` has the lines that describe everything else.
+pub fn short_day(rest: Str, lunch_limit: Str = "10 90%", hours: Str = short_hours) -> Office {
+  text = "{hours.replace(",", "\n")}\nlunch-limit {lunch_limit}\n{rest}"
+  office_file.parse(text) catch e { panic("{e.message}") }
+}
+
+// An office with one chair, and one type of visit, "a", which takes the dentist this long.
+pub fn one_chair(
+  length: Str,
+  lunch_limit: Str = "10 90%",
+  weight: Int = 3,
+  hours: Str = short_hours,
+) -> Office {
+  rest = "chairs 1\nhygienists 0\novertime-weight {weight}\nvisit a\nstep look {length} dentist"
+  short_day(rest, lunch_limit, hours)
+}
+
+// An office with two types of visit, "exam" and "根管治療".
+pub fn exam_and_root_canal() -> Office {
+  short_day("""
+    chairs 1
+    hygienists 0
+    visit exam
+      step look 5 dentist
+    visit 根管治療
+      step treat 30 dentist
+    """)
 }
 
 // No single change mends this draft's lunch overrun. There's one slot in each session, and moving

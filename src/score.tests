@@ -1,11 +1,7 @@
 import ./samples
 
-fn one_chair() -> Office {
-  samples.short_day("chairs 1\nhygienists 0\novertime-weight 4\nvisit a\nstep look 25 dentist")
-}
-
 fn outcome_of(bookings: Str) -> Outcome {
-  clinic = one_chair()
+  clinic = samples.one_chair("25", weight: 4)
   plan = samples.bookings(clinic, bookings)
   outcomes(clinic, plan, [luck.draw(clinic, plan, 1, 1)])[0]
 }
@@ -30,7 +26,7 @@ test "late finishes are weighted, and waiting isn't" {
     Outcome { waiting: 15, lunch_overrun: 20, overtime: 1 },
     Outcome { waiting: 1, lunch_overrun: 0, overtime: 0 },
   ]
-  expect cost(one_chair(), days) == 16 + 4 * 21
+  expect cost(samples.one_chair("25", weight: 4), days) == 16 + 4 * 21
 }
 
 test "the lunch limit may be met exactly, but isn't rounded" {

@@ -1,14 +1,7 @@
 import random
 import ./luck
 import ./office_file
-import ./samples
-
-fn one_chair(length: Str, lunch_limit: Str = "10 90%", weight: Int = 3) -> Office {
-  samples.short_day(
-    "chairs 1\nhygienists 0\novertime-weight {weight}\nvisit a\nstep look {length} dentist",
-    lunch_limit,
-  )
-}
+import ./samples { one_chair }
 
 // Returns the revision, and how it does on the days that it was made for.
 fn revised(clinic: Office, bookings: Str, day_count: Size = 1) -> (Revision, List<Outcome>) {
@@ -45,14 +38,12 @@ test "a change that would cut waiting is rejected if it breaks the lunch limit" 
 test "a change that's rejected in two passes is counted once" {
   // There's one slot in each session. The short visit moves to the morning, which takes a second
   // pass to follow up. A long one would save more, but would run into lunch.
-  clinic = Office {
-    ..samples.short_day(
-      "chairs 2\nhygienists 1\novertime-weight 0\n"
-        + "visit long\nstep a 70 dentist\nvisit short\nstep a 10 hygienist",
-      lunch_limit: "0 100%",
-    ),
-    hours: office.Hours { opens: 540, lunch_starts: 600, lunch_ends: 720, closes: 780, grid: 60 },
-  }
+  clinic = samples.short_day(
+    "chairs 2\nhygienists 1\novertime-weight 0\n"
+      + "visit long\nstep a 70 dentist\nvisit short\nstep a 10 hygienist",
+    lunch_limit: "0 100%",
+    hours: "hours 09:00-13:00, lunch 10:00-12:00, grid 60",
+  )
 
   (revision, _) = revised(clinic, "12:00 long, 12:00 long, 12:00 short")
   expect revision.plan == samples.bookings(clinic, "09:00 short, 12:00 long, 12:00 long")
@@ -107,10 +98,8 @@ test "the revision has the same visits on the grid, keeps lunch and is no worse"
 
 test "an overfull morning is mended when the afternoon is short" {
   // Only two of these fit before lunch, however they're spread out.
-  clinic = Office {
-    ..one_chair("60", "0 100%"),
-    hours: office.Hours { opens: 540, lunch_starts: 660, lunch_ends: 720, closes: 760, grid: 10 },
-  }
+  hours = "hours 09:00-12:40, lunch 11:00-12:00, grid 10"
+  clinic = one_chair("60", "0 100%", hours: hours)
 
   (revision, outcomes) = revised(clinic, "09:00 a, 09:00 a, 09:00 a")
   expect revision.keeps_lunch
@@ -120,13 +109,14 @@ test "an overfull morning is mended when the afternoon is short" {
 // With one step each and nobody late, moving a patient to the afternoon can't hold up the morning.
 test "the lunch limit is met however long the sessions, the grid and the visits are" (seed: u32) {
   var rng = random.new(seed)
-  lunch_starts = 540 + rng.between(1, 240)
+  opens = 9 * 60
+  lunch_starts = opens + rng.between(1, 240)
   lunch_ends = lunch_starts + rng.between(1, 90)
   closes = lunch_ends + rng.between(1, 120)
-  clinic = Office {
-    ..one_chair("{rng.between(1, 300)}", "0 100%"),
-    hours: office.Hours { opens: 540, lunch_starts, lunch_ends, closes, grid: rng.between(1, 30) },
-  }
+  length = rng.between(1, 300)
+  hours = "hours {clock.format(opens)}-{clock.format(closes)}, "
+    + "lunch {clock.format(lunch_starts)}-{clock.format(lunch_ends)}, grid {rng.between(1, 30)}"
+  clinic = one_chair("{length}", "0 100%", hours: hours)
 
   slots = clinic.hours.slots()
   draft = List.filled_by(rng.between(1, 5), _ => "{clock.format(slots[rng.below(slots.size)])} a")
@@ -135,10 +125,8 @@ test "the lunch limit is met however long the sessions, the grid and the visits 
 }
 
 test "a visit that only the afternoon could hold is moved to its one slot" {
-  clinic = Office {
-    ..one_chair("200"),
-    hours: office.Hours { opens: 540, lunch_starts: 660, lunch_ends: 720, closes: 730, grid: 10 },
-  }
+  hours = "hours 09:00-12:10, lunch 11:00-12:00, grid 10"
+  clinic = one_chair("200", hours: hours)
 
   // Going back to 09:40 would cut the minutes of finishing late from 190 to 170, so it's rejected.
   (revision, _) = revised(clinic, "09:10 a")
@@ -158,13 +146,11 @@ test "a draft comes back unchanged if no changes reach the lunch limit" {
 
 test "two visits are swapped when moving either one alone would do harm" {
   // There's one slot in each session, and only the afternoon has room for the long visit.
-  clinic = Office {
-    ..samples.short_day(
-      "chairs 1\nhygienists 0\nvisit long\nstep a 60 dentist\nvisit short\nstep a 55 dentist",
-      lunch_limit: "60 100%",
-    ),
-    hours: office.Hours { opens: 540, lunch_starts: 595, lunch_ends: 720, closes: 780, grid: 60 },
-  }
+  clinic = samples.short_day(
+    "chairs 1\nhygienists 0\nvisit long\nstep a 60 dentist\nvisit short\nstep a 55 dentist",
+    lunch_limit: "60 100%",
+    hours: "hours 09:00-13:00, lunch 09:55-12:00, grid 60",
+  )
 
   (revision, _) = revised(clinic, "09:00 long, 12:00 short")
   expect revision == Revision { plan: samples.bookings(clinic, "09:00 short, 12:00 long"), kept: 1 }
@@ -172,10 +158,8 @@ test "two visits are swapped when moving either one alone would do harm" {
 
 test "a run of bookings slides when moving any one alone would only crowd its neighbor" {
   // The last visit ends 10 minutes after closing, and the only room is at the start of the session.
-  clinic = Office {
-    ..one_chair("20", "0 100%", weight: 1),
-    hours: office.Hours { opens: 540, lunch_starts: 550, lunch_ends: 720, closes: 780, grid: 10 },
-  }
+  hours = "hours 09:00-13:00, lunch 09:10-12:00, grid 10"
+  clinic = one_chair("20", "0 100%", weight: 1, hours: hours)
 
   (revision, _) = revised(clinic, "12:10 a, 12:30 a, 12:50 a")
   expect revision
@@ -201,7 +185,7 @@ test "a change is kept if it saves a tenth of a minute a day, and not if it save
   expect judge(clinic, before, others + [last_day]) == verdict
 }
 
-// With no more days than a sample has, the screening sees them all, and can't hide a change.
+// On so few days, even one minute is more than the tenth of a minute a day that a change must save.
 test "the search only stops when no shift, swap or slide saves anything" (seed: u32) {
   (clinic, draft) = samples.invented(seed)
   days = luck.draw_days(clinic, draft, seed, 3)
@@ -323,11 +307,13 @@ test "a move is taken back when a swap would make better use of it" {
 
 test "lunch is mended by a shift that doubling steps would miss" {
   // The whitening has to leave the morning, but at 11:10 it would hold up the crown's last step.
-  clinic = Office {
-    ..office_file.parse(samples.stuck_office.replace("soak 71", "soak 81")),
-    hours: office.Hours { opens: 540, lunch_starts: 660, lunch_ends: 670, closes: 690, grid: 10 },
-    lunch_limit: office.LunchLimit { minutes: 15, share: 100 },
-  }
+  clinic = office_file.parse(
+    samples.stuck_office
+      .replace("soak 71", "soak 81")
+      .replace("hours 09:00-12:00", "hours 09:00-11:30")
+      .replace("grid 120", "grid 10")
+      .replace("lunch-limit 5", "lunch-limit 15")
+  )
 
   (revision, outcomes) = revised(clinic, "09:00 crown, 09:00 whitening")
   expect revision.keeps_lunch and outcomes[0].lunch_overrun <= 15

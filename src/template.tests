@@ -1,18 +1,7 @@
-import ./samples
-
-fn two_types() -> Office {
-  samples.short_day("""
-    chairs 1
-    hygienists 0
-    visit exam
-      step look 5 dentist
-    visit 根管治療
-      step treat 30 dentist
-    """)
-}
+import ./samples { exam_and_root_canal }
 
 test "bookings are put in order, and read back as they were written" {
-  clinic = two_types()
+  clinic = exam_and_root_canal()
   draft = parse(clinic, "12:00 exam\n9:10 根管治療  # a note\n09:10 exam\n09:10 exam")
   expect draft.file_text(clinic) == "09:10 exam\n09:10 exam\n09:10 根管治療\n12:00 exam\n"
   expect parse(clinic, draft.file_text(clinic)) == draft
@@ -26,7 +15,7 @@ test "a booking that's off the grid is refused, with the reason" {
     ("11:50", "11:50 is during lunch"),
     ("09:05", "09:05 isn't on the 10-minute grid"),
   )
-  _ = parse(two_types(), "09:00 exam\n{time} exam") catch e {
+  _ = parse(exam_and_root_canal(), "09:00 exam\n{time} exam") catch e {
     expect e == Mistake { line: 2, message }
     return
   }
@@ -35,13 +24,13 @@ test "a booking that's off the grid is refused, with the reason" {
 }
 
 test "an unknown visit, a spare word and an empty draft are refused" {
-  expect parse(two_types(), "09:00 crown") fails Mistake {
+  expect parse(exam_and_root_canal(), "09:00 crown") fails Mistake {
     line: 1,
     message: `the office has no visit called "crown"`,
   }
 
-  expect parse(two_types(), "09:00 exam Sato") fails Mistake { line: 1, .. }
-  expect parse(two_types(), "# nothing yet") fails Mistake { line: none, .. }
+  expect parse(exam_and_root_canal(), "09:00 exam Sato") fails Mistake { line: 1, .. }
+  expect parse(exam_and_root_canal(), "# nothing yet") fails Mistake { line: none, .. }
 }
 
 fn exam_at(start: TimeOfDay) -> Booking { Booking { start, visit_type: 0 } }
@@ -49,7 +38,7 @@ fn exam_at(start: TimeOfDay) -> Booking { Booking { start, visit_type: 0 } }
 fn treatment_at(start: TimeOfDay) -> Booking { Booking { start, visit_type: 1 } }
 
 test "a shift moves one booking, and a swap trades the times of two" {
-  clinic = two_types()
+  clinic = exam_and_root_canal()
   draft = samples.bookings(clinic, "09:00 exam, 09:00 exam, 10:00 根管治療")
   expect draft.changed(:shift(exam_at(540), 720))
     == samples.bookings(clinic, "09:00 exam, 10:00 根管治療, 12:00 exam")
@@ -58,14 +47,14 @@ test "a shift moves one booking, and a swap trades the times of two" {
 }
 
 test "a change can't leave the grid, or move a booking that isn't there" {
-  draft = samples.bookings(two_types(), "09:00 exam, 10:00 根管治療")
+  draft = samples.bookings(exam_and_root_canal(), "09:00 exam, 10:00 根管治療")
   expect draft.changed(:shift(exam_at(540), each(530, 545, 660, 780))) is none
   expect draft.changed(:shift(exam_at(600), 550)) is none
   expect draft.changed(:swap(exam_at(540), treatment_at(610))) is none
 }
 
 test "a slide moves a run of bookings by one slot, but never into lunch" {
-  clinic = two_types()
+  clinic = exam_and_root_canal()
   draft = samples.bookings(clinic, "09:00 exam, 09:30 exam, 10:00 exam, 10:50 exam, 12:10 exam")
   expect draft.changed(:slide(Slide { first: 570, last: 600, is_later: true }))
     == samples.bookings(clinic, "09:00 exam, 09:40 exam, 10:10 exam, 10:50 exam, 12:10 exam")
@@ -76,7 +65,7 @@ test "a slide moves a run of bookings by one slot, but never into lunch" {
 }
 
 test "shifts go in doubling steps, and skip lunch" {
-  draft = samples.bookings(two_types(), "10:50 exam, 10:50 exam")
+  draft = samples.bookings(exam_and_root_canal(), "10:50 exam, 10:50 exam")
   times = draft.possible_changes(:doubling_steps).map(change => {
     if change is :shift(_, to) { clock.format(to) } else { "not a shift" }
   })
@@ -92,7 +81,7 @@ test "every possible change can be made, and makes a difference" (seed: u32) {
 }
 
 test "a booking that's in both templates counts as unmoved" {
-  clinic = two_types()
+  clinic = exam_and_root_canal()
   draft = samples.bookings(clinic, "09:00 exam, 09:30 exam, 09:30 exam, 10:00 根管治療")
   moved = samples.bookings(clinic, "09:00 根管治療, 09:30 exam, 10:00 exam, 12:00 exam")
   expect moved.times_in(draft).map(clock.format) == ["10:00", "09:30", "09:00", "09:30"]
@@ -111,7 +100,7 @@ test "every two bookings that differ in both time and type are offered as a swap
 
 test "each run of bookings within a session is offered as a slide, each way that has room" {
   draft = samples.bookings(
-    two_types(),
+    exam_and_root_canal(),
     "09:00 exam, 09:30 exam, 09:30 根管治療, 10:00 exam, 12:10 exam, 12:50 exam",
   )
   slides = draft.possible_changes(:doubling_steps).filter_map(change => {
@@ -130,7 +119,7 @@ test "each run of bookings within a session is offered as a slide, each way that
 }
 
 test "names, fixed and ranges are written tidily, and read back" {
-  clinic = two_types()
+  clinic = exam_and_root_canal()
   draft = parse(clinic, """
     10:00  exam  for  Kato  window  12:05-24:00  9:00-10:00  9:30-9:30  # by phone
     ９：３０　exam　for　伊藤　fixed
@@ -147,7 +136,7 @@ test "names, fixed and ranges are written tidily, and read back" {
 
 test "at one time and type, unnamed bookings go first, and then names in code point order" {
   draft = samples.bookings(
-    two_types(),
+    exam_and_root_canal(),
     "09:00 根管治療 for Abe, 09:00 exam for 𠮷田, 09:00 exam for 﨑, 09:00 exam for ito,"
       + "09:00 exam for Sato, 09:00 exam for Ito, 09:00 exam",
   )
@@ -157,7 +146,7 @@ test "at one time and type, unnamed bookings go first, and then names in code po
 
 test "names are ordered by their plain forms, however they're typed" {
   draft = samples.bookings(
-    two_types(),
+    exam_and_root_canal(),
     "09:00 exam for 高田, 09:00 exam for \u{fa19}田, 09:00 exam for Ito, 09:00 exam for Ａbe",
   )
   expect draft.bookings.map(booking => "{booking.name()}") == ["Ａbe", "Ito", "\u{fa19}田", "高田"]
@@ -187,7 +176,7 @@ test "a mistake in a name or a range is refused, with the reason" {
     ("for Ito window 09:00-11:00 12:01-12:00", "12:01-12:00 ends before it starts"),
     ("for Ito window 09:00-09:59 10:01-11:00", "10:00 is outside Ito's window"),
   )
-  _ = parse(two_types(), "12:00 根管治療 for Sato\n10:00 exam {rest}") catch e {
+  _ = parse(exam_and_root_canal(), "12:00 根管治療 for Sato\n10:00 exam {rest}") catch e {
     expect e == Mistake { line: 2, message }
     return
   }
@@ -201,13 +190,13 @@ test "a booking can be shifted to just the slots that its line allows" {
     ("window 09:30-09:50", "09:30 09:40 09:50"),
     ("window 10:45-12:05 09:30-09:30 00:00-09:09", "09:00 09:30 10:50 12:00"),
   )
-  draft = samples.bookings(two_types(), "09:30 exam for Ito {rest}")
+  draft = samples.bookings(exam_and_root_canal(), "09:30 exam for Ito {rest}")
   times = draft.hours.slots().filter(to => draft.changed(:shift(draft.bookings[0], to)) is not none)
   expect times.map(clock.format).join(" ") == allowed
 }
 
 test "a swap has to suit both patients, and a slide leaves behind those whom it doesn't suit" {
-  clinic = two_types()
+  clinic = exam_and_root_canal()
   draft = samples.bookings(clinic, "09:00 exam for Abe fixed, 09:00 exam, 09:30 根管治療 for Ito")
   [_, abe, ito] = draft.bookings else panic("there are three")
   expect draft.changed(:swap(abe, ito)) is none and draft.changed(:swap(ito, abe)) is none
@@ -223,15 +212,17 @@ test "every possible change suits the patients, so its template reads back" (see
 }
 
 test "a named booking was at its own time, and unnamed ones are matched among themselves" {
-  clinic = two_types()
+  clinic = exam_and_root_canal()
   draft = samples.bookings(clinic, "09:00 exam for Abe, 09:30 exam for Ito, 10:00 exam, 10:30 exam")
   moved = samples.bookings(clinic, "09:00 exam, 09:30 exam for Abe, 10:00 exam, 10:30 exam for Ito")
   expect moved.times_in(draft).map(clock.format) == ["10:30", "09:00", "10:00", "09:30"]
 }
 
 test "a shift can reach every other slot in a booking's ranges, each just once" {
-  draft =
-    samples.bookings(two_types(), "09:00 exam for Ito window 09:00-09:30 09:15-09:35 10:41-12:00")
+  draft = samples.bookings(
+    exam_and_root_canal(),
+    "09:00 exam for Ito window 09:00-09:30 09:15-09:35 10:41-12:00",
+  )
   expect draft.possible_changes(:every_slot)
     == [550, 560, 570, 650, 720].map(to => Change.shift(draft.bookings[0], to))
 }
