@@ -1,5 +1,5 @@
 import ./office_file
-import ./template
+import ./template_file
 
 fn only_line(text: Str) -> Line { split(text)[0] }
 
@@ -139,14 +139,14 @@ test "any digit in either file may be full-width, but not superscript or subscri
     """
   draft_text = "09:00 exam\n10:30 exam for Ito window 09:47-10:58 13:26-14:00"
   clinic = office_file.parse(office_text)
-  draft = template.parse(clinic, draft_text)
+  draft = template_file.parse(clinic, draft_text)
 
   for (_, text) in with_each_digit_from("０１２３４５６７８９", office_text) {
     expect office_file.parse(text) == clinic
   }
 
   for (_, text) in with_each_digit_from("０１２３４５６７８９", draft_text) {
-    expect template.parse(clinic, text) == draft
+    expect template_file.parse(clinic, text) == draft
   }
 
   digits = each("⁰¹²³⁴⁵⁶⁷⁸⁹", "₀₁₂₃₄₅₆₇₈₉")
@@ -155,7 +155,7 @@ test "any digit in either file may be full-width, but not superscript or subscri
   }
 
   for (number, text) in with_each_digit_from(digits, draft_text) {
-    expect refused_line(() => template.parse(clinic, text)) == number
+    expect refused_line(() => template_file.parse(clinic, text)) == number
   }
 }
 

@@ -11,6 +11,7 @@ import ./office_file
 import ./report
 import ./search
 import ./template { Template }
+import ./template_file
 import ./timeline
 
 const default_days = 1000
@@ -60,7 +61,7 @@ fn load<T: Owned>(file: cli.File, parse: fn(Str) -> T fails Mistake) -> T {
 
 fn load_both(office_path: cli.File, draft_path: cli.File) -> (Office, Template) {
   clinic = load(office_path, office_file.parse)
-  draft = load(draft_path, text => template.parse(clinic, text))
+  draft = load(draft_path, text => template_file.parse(clinic, text))
   (clinic, draft)
 }
 
@@ -74,7 +75,7 @@ fn revise(clinic: Office, draft: Template, options: ReviseOptions) {
   days = luck.draw_days(clinic, draft, options.seed, options.days)
   revised = search.revise(clinic, draft, days, options.max_moves)
   if options.template_only {
-    print(revised.plan.file_text(clinic))
+    print(template_file.format(clinic, revised.plan))
   } else {
     unseen_days = luck.draw_days(clinic, draft, options.seed, options.days, first: options.days + 1)
     print(report.revision(clinic, draft, revised, days, unseen_days))

@@ -38,7 +38,8 @@ const chancy_draft = "12:50 surgery\n"
 // How long the surgery takes on one numbered day.
 fn surgery_length(seed: Int, day_number: Int) -> Int {
   clinic = office_file.parse(chancy_office)
-  luck.draw(clinic, template.parse(clinic, chancy_draft), seed, day_number).by_type[0][0].lengths[0]
+  draft = template_file.parse(clinic, chancy_draft)
+  luck.draw(clinic, draft, seed, day_number).by_type[0][0].lengths[0]
 }
 
 // The average of how long the surgery runs past `minutes` on two days in a row, as a report has it.
@@ -95,10 +96,10 @@ test "revise chooses its template by the days that it reports on" (seed: Int) wi
   draft_text = "09:00 surgery\n09:00 surgery\n"
   with_files(office_text, draft_text, () => {
     clinic = office_file.parse(office_text)
-    draft = template.parse(clinic, draft_text)
+    draft = template_file.parse(clinic, draft_text)
     days = [luck.draw(clinic, draft, seed, 1), luck.draw(clinic, draft, seed, 2)]
     expect run_command("revise office draft --days 2 --seed {seed} --template-only").stdout
-      == search.revise(clinic, draft, days).plan.file_text(clinic)
+      == template_file.format(clinic, search.revise(clinic, draft, days).plan)
   })
 }
 

@@ -4,6 +4,7 @@ import ./clock
 import ./office { Office, Staff }
 import ./office_file
 import ./template { Template }
+import ./template_file
 
 const short_hours = "hours 09:00-13:00, lunch 11:00-12:00, grid 10"
 
@@ -63,7 +64,7 @@ pub const stuck_draft = "09:00 crown\n09:00 whitening\n09:00 recovery\n"
 
 // Reads bookings that are separated by commas.
 pub fn bookings(clinic: Office, list: Str) -> Template {
-  template.parse(clinic, list.replace(",", "\n")) catch e { panic("{e.message}") }
+  template_file.parse(clinic, list.replace(",", "\n")) catch e { panic("{e.message}") }
 }
 
 // Makes up a small office and a draft, crowded enough that patients compete for everything.
@@ -107,7 +108,7 @@ fn invented_visit(edit rng: Rng) -> Text {
 pub fn invented_with_names(seed: Int) -> (Office, Template) {
   (clinic, draft) = invented(seed)
   var rng = random.stream(seed, 1), text = ""
-  for at, line in draft.file_text(clinic).lines() {
+  for at, line in template_file.format(clinic, draft).lines() {
     start = draft.bookings[at].start
     name = "p{rng.below(10)}-{at}"
     text.add(match rng.below(5) {

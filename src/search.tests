@@ -2,6 +2,7 @@ import random
 import ./luck
 import ./office_file
 import ./samples { one_chair }
+import ./template_file
 
 // Returns the revision, and how it does on the days that it was made for.
 fn revised(clinic: Office, bookings: Str, day_count: Size = 1) -> (Revision, List<Outcome>) {
@@ -204,8 +205,8 @@ test "the passes take turns at the days, so that each day gets into a sample" {
 
 // Counts the moves as a manager would, by crossing off each line that's the same in both files.
 fn lines_changed(clinic: Office, draft: Template, plan: Template) -> Int {
-  var left = draft.file_text(clinic).lines().map(line => "{line}")
-  for line in plan.file_text(clinic).lines() {
+  var left = template_file.format(clinic, draft).lines().map(line => "{line}")
+  for line in template_file.format(clinic, plan).lines() {
     if left.find_where(other => other == line) is some(at) { _ = left.remove(at) }
   }
 
@@ -214,7 +215,7 @@ fn lines_changed(clinic: Office, draft: Template, plan: Template) -> Int {
 
 // The template's lines, without their times.
 fn visits_of(clinic: Office, plan: Template) -> List<Text> {
-  plan.file_text(clinic).lines().map(line => "{line[6..]}").sorted()
+  template_file.format(clinic, plan).lines().map(line => "{line[6..]}").sorted()
 }
 
 type FewMoves = Int where 0 <= it <= 6
@@ -237,7 +238,7 @@ test "a revision can be carried out, and leaves no shift or trade that would hel
   most = max_moves else draft.bookings.size
   expect moved <= most and moved == moves.count(draft, plan)
   expect visits_of(clinic, plan) == visits_of(clinic, draft)
-  expect template.parse(clinic, plan.file_text(clinic)) == plan
+  expect template_file.parse(clinic, template_file.format(clinic, plan)) == plan
 
   for first in plan.bookings {
     for second in plan.bookings.filter(other => other.visit_type == first.visit_type) {

@@ -1,8 +1,6 @@
-// A day's bookings. The file has a line such as "09:30 checkup" or "09:30 checkup for Sato" for
-// each.
+// A day's bookings, and the rules that they always keep.
 import ./clock { TimeOfDay }
-import ./lines { Mistake }
-import ./office { Hours, Office }
+import ./office { Hours }
 import ./patients { Patient }
 
 // `visit_type` is a position in the office's `visit_types`.
@@ -48,67 +46,21 @@ pub type Template { pub readonly hours: Hours, pub readonly bookings: List<Booki
   // Nobody is booked twice.
   claim every name: Text { @bookings.count(booking => booking.is_for(name)) <= 1 }
 
+pub fn Template.new(hours: Hours, take bookings: List<Booking>) -> Template {
+  proved require every booking in bookings {
+    hours.is_slot(booking.start) and booking.allows(booking.start)
+  }
+
+  proved require every name: Text { bookings.count(booking => booking.is_for(name)) <= 1 }
+
+  put_in_order(edit bookings)
+  Template { hours, bookings }
+}
+
 pub fn Template.has_names(self) -> Bool { @bookings.any(booking => booking.patient is not none) }
 
 fn put_in_order(edit bookings: List<Booking>) {
   bookings.sort_by(booking => (booking.start, booking.visit_type, booking.plain_name()))
-}
-
-pub fn parse(clinic: Office, text: Str) -> Template {
-  claim if succeeds { result.hours == clinic.hours }
-
-  var bookings = List<Booking>(), names = Set<Text>()
-  var all_lines = lines.split(text)
-  for edit line in all_lines {
-    invariant every taken: Text {
-      bookings.count(booking => booking.is_for(taken)) <= Int(names.has(taken))
-    }
-
-    start = line.time()
-    name = line.word("a type of visit")
-    patient: Patient? = if line.has_more() { patients.parse(edit line, start) } else { none }
-
-    visit_type = clinic.visit_types.find_where(visit => visit.name == name)
-      else fail line.mistake("the office has no visit called \"{name}\"")
-    if not clinic.hours.is_slot(start) { fail line.mistake(why_not_a_slot(clinic.hours, start)) }
-    if patient is some(named) {
-      if names.has(named.plain_name) { fail line.mistake("\"{named.plain_name}\" is booked twice") }
-      names.add(named.plain_name)
-    }
-
-    bookings.push(Booking { start, visit_type, patient })
-  }
-
-  if bookings.is_empty() {
-    fail Mistake { line: none, message: "there are no bookings" }
-  }
-
-  put_in_order(edit bookings)
-  Template { hours: clinic.hours, bookings }
-}
-
-fn why_not_a_slot(hours: Hours, time: TimeOfDay) -> Text {
-  reason = if time < hours.opens or time >= hours.closes {
-    "is outside opening hours"
-  } else if hours.lunch_starts <= time < hours.lunch_ends {
-    "is during lunch"
-  } else {
-    "isn't on the {hours.grid}-minute grid"
-  }
-
-  "{clock.format(time)} {reason}"
-}
-
-// Writes the template in the form that `parse` reads.
-pub fn Template.file_text(self, clinic: Office) -> Text {
-  var text = ""
-  for booking in @bookings {
-    text.add("{clock.format(booking.start)} {clinic.visit_types[booking.visit_type].name}")
-    if booking.patient is some(patient) { text.add(" {patient.file_text()}") }
-    text.add("\n")
-  }
-
-  text
 }
 
 // Whether the two have just as many visits of each type, and the same patients on the same terms.
