@@ -1,8 +1,9 @@
 // Which bookings a revision moves. Each move is a phone call, so they're counted and kept few.
 part proofs/moves
 
+import ./candidates { Reach }
 import ./clock { TimeOfDay }
-import ./template { Booking, Change, Reach, Template, same_visits }
+import ./template { Booking, Change, Template, same_visits }
 
 pub type MaxMoves = Int where it >= 0
 
@@ -56,7 +57,7 @@ pub fn Allowance.apply(self, plan: Template, change: Change) -> Template? {
 
 // Returns the changes that a pass of the search looks at first.
 pub fn Allowance.first_changes(self, plan: Template) -> List<Change> {
-  plan.possible_changes(if @is_limited() { :every_slot } else { :doubling_steps })
+  candidates.list(plan, if @is_limited() { :every_slot } else { :doubling_steps })
 }
 
 // Returns a longer list, for when none of those helps.
@@ -65,49 +66,10 @@ pub fn Allowance.further_changes(self, plan: Template) -> List<Change> {
     // Exchanging an only move gives another single shift, and the search ends by trying them all.
     if most == 1 { return [] }
     has_room_for_a_swap = most - @spent(plan) >= 2
-    return if has_room_for_a_swap { [] } else { exchanges(@draft, plan) }
+    return if has_room_for_a_swap { [] } else { candidates.exchanges(@draft, plan) }
   }
 
-  if @draft.has_names() { plan.possible_changes(:every_slot) } else { [] }
-}
-
-// Returns each shift of one of the draft's bookings that's allowed, with the shortest first.
-pub fn Allowance.single_shifts(self) -> List<Change> {
-  claim if @max_moves != 0 {
-    every booked in @draft.bookings { @draft.has_every_shift(result, booked) }
-  }
-
-  claim every change in result {
-    if @draft.changed(change) is some(shifted) { @admits(shifted) }
-  } by {
-    if change is :shift(booked, to) and @draft.changed(change) is some(shifted) {
-      a_shift_is_one_move(@draft, shifted, booked, to)
-    }
-  }
-
-  if @max_moves == 0 { return [] }
-  var shifts = @draft.possible_changes(:every_slot).filter(change => change is :shift(_, _))
-  shifts.sort_by(change => change.distance(@draft.hours))
-  shifts
-}
-
-// Returns each way to put one booking back at its draft time, and use its move for something else.
-fn exchanges(draft: Template, plan: Template) -> List<Change> {
-  var changes = List<Change>()
-  for visit, was in plan.times_in(draft) {
-    booking = plan.bookings[visit]
-    if booking.start == was { continue }
-
-    put_back = Change.shift(booking, was)
-    restored = plan.changed(put_back) else panic("a booking can go back to its draft time")
-    for change in take restored.possible_changes(:every_slot) {
-      is_plain_shift =
-        change is :shift(again, _) and again.start == was and again.is_same_visit(booking)
-      if not is_plain_shift { changes.push(:both(copy put_back, change)) }
-    }
-  }
-
-  changes
+  if @draft.has_names() { candidates.list(plan, :every_slot) } else { [] }
 }
 
 // Whether this is the named patient who has `booked` in the draft, but at another time.

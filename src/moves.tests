@@ -50,7 +50,7 @@ fn shuffled(seed: Int) -> (Template, Template) {
   (_, draft) = samples.invented_with_names(seed)
   var rng = random.new(seed), plan = draft
   for _ in 0..rng.below(30) {
-    changes = plan.possible_changes(:every_slot)
+    changes = candidates.list(plan, :every_slot)
     change = rng.choice(changes) else break
     plan = plan.changed(change) else panic("it can be made")
   }

@@ -12,6 +12,7 @@
 // moves are scarce, every single shift of the draft is judged on all of the days. If the best of
 // those does better, the search starts again from there.
 import parallel
+import ./candidates
 import ./clock { TimeOfDay }
 import ./luck { Luck }
 import ./moves { Allowance, MaxMoves }
@@ -113,7 +114,7 @@ pub fn revise(
 
   // No shift, swap or slide is left that keeps the limit and saves a tenth of a minute a day.
   claim if result.keeps_lunch {
-    every change in result.plan.possible_changes(allowed.reach()) {
+    every change in candidates.list(result.plan, allowed.reach()) {
       if allowed.apply(result.plan, change) is some(candidate) {
         not is_clear_gain(
           clinic,
@@ -126,7 +127,7 @@ pub fn revise(
 
   // With no names and no limit, that holds of the changed template itself, whatever `apply` does.
   claim if result.keeps_lunch and not draft.has_names() and max_moves is none {
-    every change in result.plan.possible_changes(:doubling_steps) {
+    every change in candidates.list(result.plan, :doubling_steps) {
       if result.plan.changed(change) is some(candidate) {
         not is_clear_gain(
           clinic,
@@ -139,8 +140,10 @@ pub fn revise(
 
   // With any name or a limit, the list has every slot that a booking's line allows.
   claim if result.keeps_lunch and (draft.has_names() or max_moves is not none) {
-    changes = result.plan.possible_changes(allowed.reach())
-    every booking in result.plan.bookings { result.plan.has_every_shift(changes, booking) }
+    changes = candidates.list(result.plan, allowed.reach())
+    every booking in result.plan.bookings {
+      candidates.has_every_shift(result.plan, changes, booking)
+    }
   }
 
   proof moves.nothing_is_missing_from_itself(draft)
@@ -175,7 +178,7 @@ fn Search.improve(edit self, clinic: Office, days: [Luck]) {
   claim @allowance == old @allowance and @allowance.admits(@plan)
   claim is_no_worse(clinic, old @outcomes, @outcomes)
   claim if score.keeps_lunch(clinic.lunch_limit, @outcomes) {
-    every change in @plan.possible_changes(@allowance.reach()) {
+    every change in candidates.list(@plan, @allowance.reach()) {
       if @allowance.apply(@plan, change) is some(candidate) {
         not is_clear_gain(clinic, @outcomes, score.outcomes(clinic, candidate, days))
       }
@@ -183,7 +186,7 @@ fn Search.improve(edit self, clinic: Office, days: [Luck]) {
   }
 
   claim if not @allowance.draft.has_names() and not @allowance.is_limited() {
-    every change in @plan.possible_changes(:doubling_steps) {
+    every change in candidates.list(@plan, :doubling_steps) {
       if @plan.changed(change) is some(candidate) {
         not is_clear_gain(clinic, @outcomes, score.outcomes(clinic, candidate, days))
       }
@@ -246,7 +249,12 @@ fn Search.better_start(self, clinic: Office, days: [Luck]) -> Template? {
   keeps_lunch = score.keeps_lunch(clinic.lunch_limit, @outcomes)
   if keeps_lunch and not @allowance.is_limited() { return none }
 
-  best = try best_within_lunch_limit(clinic, @allowance.draft, @allowance.single_shifts(), days)
+  best = try best_within_lunch_limit(
+    clinic,
+    @allowance.draft,
+    candidates.single_shifts(@allowance),
+    days,
+  )
   saving = score.cost(clinic, @outcomes) - score.cost(clinic, score.outcomes(clinic, best, days))
   if keeps_lunch and not is_worth_a_move(saving, @outcomes.size) { return none }
   best
@@ -302,7 +310,7 @@ inline fn Search.try_promising(
 
 // Returns every change that could help. If moves are scarce, the best is first.
 fn Search.unscreened_changes(self, clinic: Office, days: [Luck]) -> List<Change> {
-  changes = @plan.possible_changes(@allowance.reach())
+  changes = candidates.list(@plan, @allowance.reach())
   if @allowance.is_limited() { @best_first(clinic, days, @outcomes, changes) } else { changes }
 }
 

@@ -192,7 +192,7 @@ test "the search only stops when no shift, swap or slide saves anything" (seed: 
   days = luck.draw_days(clinic, draft, seed, 3)
   plan = revise(clinic, draft, days).plan
   cost = score.cost(clinic, score.outcomes(clinic, plan, days))
-  for change in plan.possible_changes(:doubling_steps) {
+  for change in candidates.list(plan, :doubling_steps) {
     after = score.outcomes(clinic, plan.changed(change) else panic("it can be made"), days)
     expect score.cost(clinic, after) >= cost or not score.keeps_lunch(clinic.lunch_limit, after)
   }

@@ -194,95 +194,8 @@ pub spec fn is_swap(after: Template, before: Template, first: Booking, second: B
   }
 }
 
-fn can_swap(first: Booking, second: Booking) -> Bool {
+pub fn can_swap(first: Booking, second: Booking) -> Bool {
   first.allows(second.start) and second.allows(first.start)
-}
-
-// Which slots a booking may be shifted to in one change.
-pub type Reach = doubling_steps | every_slot
-
-// Returns the changes that are worth trying, and that the patients can come for: shifts, slides and
-// every swap that makes a difference.
-pub fn Template.possible_changes(self, reach: Reach) -> List<Change> {
-  claim if reach is :every_slot {
-    every booking in @bookings { @has_every_shift(result, booking) }
-  }
-
-  var distinct = @bookings
-  distinct.dedup()
-
-  var changes = List<Change>()
-  for at, booking in distinct {
-    invariant if reach is :every_slot {
-      every done in distinct[..at] { @has_every_shift(changes, done) }
-    }
-
-    changes.append(@shifts_of(booking, reach))
-
-    for other in distinct[at + 1..] {
-      differs = other.start != booking.start and other.visit_type != booking.visit_type
-      if differs and can_swap(booking, other) { changes.push(:swap(booking, other)) }
-    }
-  }
-
-  changes + @possible_slides().map(slide => Change.slide(slide))
-}
-
-// Whether there's a shift to each other slot that the booking's line allows.
-pub spec fn Template.has_every_shift(self, changes: [Change], booking: Booking) -> Bool {
-  every to: TimeOfDay {
-    if to != booking.start and @hours.is_slot(to) and booking.allows(to) {
-      changes.has(:shift(booking, to))
-    }
-  }
-}
-
-fn Template.shifts_of(self, booking: Booking, reach: Reach) -> List<Change> {
-  claim if reach is :every_slot { @has_every_shift(result, booking) }
-
-  slots = @hours.slots()
-  times = match reach {
-    :doubling_steps => doubling_steps(@hours, slots, booking.start)
-    :every_slot => slots.filter(slot => slot != booking.start)
-  }
-
-  times.filter(to => booking.allows(to)).map(to => Change.shift(copy booking, to))
-}
-
-// Returns the slots that are 1, 2, 4, 8 or more from `start`, either way and even across lunch. If
-// they all miss the afternoon, it adds the first slot after lunch.
-fn doubling_steps(hours: Hours, slots: [TimeOfDay], start: TimeOfDay) -> List<TimeOfDay> {
-  slot = slots.find(start) else panic("every booking is on the grid")
-  var times = List<TimeOfDay>(), distance = 1, latest = start
-  while distance < slots.size {
-    if slots.get(slot - distance) is some(earlier) { times.push(earlier) }
-    if slots.get(slot + distance) is some(later) {
-      times.push(later)
-      latest = later
-    }
-
-    distance *= 2
-  }
-
-  if latest < hours.lunch_ends { times.push(hours.lunch_ends) }
-  times
-}
-
-// Returns each way to move two or more booked times in a row by one slot, within their session.
-fn Template.possible_slides(self) -> List<Slide> {
-  var times = @bookings.map(booking => booking.start)
-  times.dedup()
-
-  var slides = List<Slide>()
-  for at, first in times {
-    for last in times[at + 1..] {
-      if first < @hours.lunch_starts <= last { break }
-      if @hours.is_slot(first - @hours.grid) { slides.push(Slide { first, last, is_later: false }) }
-      if @hours.is_slot(last + @hours.grid) { slides.push(Slide { first, last, is_later: true }) }
-    }
-  }
-
-  slides
 }
 
 // Returns, for each booking, the time that it had in a draft with the same visits. Unnamed visits

@@ -58,7 +58,12 @@ proof fn one_try_settles_a_trade(
 }
 
 // A shift changes the times that its type of visit has, and a trade doesn't, so none can undo it.
-proof fn a_shift_is_one_move(draft: Template, shifted: Template, booked: Booking, to: TimeOfDay) {
+pub proof fn a_shift_is_one_move(
+  draft: Template,
+  shifted: Template,
+  booked: Booking,
+  to: TimeOfDay,
+) {
   require template.is_shift(shifted, draft, booked, to), draft.bookings.has(booked)
   claim missing_from(draft, shifted) <= 1 and has_no_needless_move(draft, shifted)
 

@@ -1,0 +1,136 @@
+// The lists of changes that the search chooses from.
+import ./clock { TimeOfDay }
+import ./moves { Allowance }
+import ./office { Hours }
+import ./template { Booking, Change, Slide, Template }
+
+// Which slots a booking may be shifted to in one change.
+pub type Reach = doubling_steps | every_slot
+
+// Returns the changes that are worth trying, and that the patients can come for: shifts, slides and
+// every swap that makes a difference.
+pub fn list(plan: Template, reach: Reach) -> List<Change> {
+  claim if reach is :every_slot {
+    every booking in plan.bookings { has_every_shift(plan, result, booking) }
+  }
+
+  var distinct = plan.bookings
+  distinct.dedup()
+
+  var changes = List<Change>()
+  for at, booking in distinct {
+    invariant if reach is :every_slot {
+      every done in distinct[..at] { has_every_shift(plan, changes, done) }
+    }
+
+    changes.append(shifts_of(plan, booking, reach))
+
+    for other in distinct[at + 1..] {
+      differs = other.start != booking.start and other.visit_type != booking.visit_type
+      if differs and template.can_swap(booking, other) { changes.push(:swap(booking, other)) }
+    }
+  }
+
+  changes + possible_slides(plan).map(slide => Change.slide(slide))
+}
+
+// Whether there's a shift to each other slot that the booking's line allows.
+pub spec fn has_every_shift(plan: Template, changes: [Change], booking: Booking) -> Bool {
+  every to: TimeOfDay {
+    if to != booking.start and plan.hours.is_slot(to) and booking.allows(to) {
+      changes.has(:shift(booking, to))
+    }
+  }
+}
+
+fn shifts_of(plan: Template, booking: Booking, reach: Reach) -> List<Change> {
+  claim if reach is :every_slot { has_every_shift(plan, result, booking) }
+
+  slots = plan.hours.slots()
+  times = match reach {
+    :doubling_steps => doubling_steps(plan.hours, slots, booking.start)
+    :every_slot => slots.filter(slot => slot != booking.start)
+  }
+
+  times.filter(to => booking.allows(to)).map(to => Change.shift(copy booking, to))
+}
+
+// Returns the slots that are 1, 2, 4, 8 or more from `start`, either way and even across lunch. If
+// they all miss the afternoon, it adds the first slot after lunch.
+fn doubling_steps(hours: Hours, slots: [TimeOfDay], start: TimeOfDay) -> List<TimeOfDay> {
+  slot = slots.find(start) else panic("every booking is on the grid")
+  var times = List<TimeOfDay>(), distance = 1, latest = start
+  while distance < slots.size {
+    if slots.get(slot - distance) is some(earlier) { times.push(earlier) }
+    if slots.get(slot + distance) is some(later) {
+      times.push(later)
+      latest = later
+    }
+
+    distance *= 2
+  }
+
+  if latest < hours.lunch_ends { times.push(hours.lunch_ends) }
+  times
+}
+
+// Returns each way to move two or more booked times in a row by one slot, within their session.
+fn possible_slides(plan: Template) -> List<Slide> {
+  var times = plan.bookings.map(booking => booking.start)
+  times.dedup()
+
+  var slides = List<Slide>()
+  for at, first in times {
+    for last in times[at + 1..] {
+      if first < plan.hours.lunch_starts <= last { break }
+      if plan.hours.is_slot(first - plan.hours.grid) {
+        slides.push(Slide { first, last, is_later: false })
+      }
+
+      if plan.hours.is_slot(last + plan.hours.grid) {
+        slides.push(Slide { first, last, is_later: true })
+      }
+    }
+  }
+
+  slides
+}
+
+// Returns each shift of one of the draft's bookings that's allowed, with the shortest first.
+pub fn single_shifts(allowance: Allowance) -> List<Change> {
+  claim if allowance.max_moves != 0 {
+    every booked in allowance.draft.bookings { has_every_shift(allowance.draft, result, booked) }
+  }
+
+  claim every change in result {
+    if allowance.draft.changed(change) is some(shifted) { allowance.admits(shifted) }
+  } by {
+    if change is :shift(booked, to) and allowance.draft.changed(change) is some(shifted) {
+      moves.a_shift_is_one_move(allowance.draft, shifted, booked, to)
+    }
+  }
+
+  if allowance.max_moves == 0 { return [] }
+  var shifts = list(allowance.draft, :every_slot).filter(change => change is :shift(_, _))
+  shifts.sort_by(change => change.distance(allowance.draft.hours))
+  shifts
+}
+
+// Returns each way to put one booking back at its draft time, and use its move for something else.
+pub fn exchanges(draft: Template, plan: Template) -> List<Change> {
+  var changes = List<Change>()
+  for visit, was in plan.times_in(draft) {
+    booking = plan.bookings[visit]
+    if booking.start == was { continue }
+
+    put_back = Change.shift(booking, was)
+    restored = plan.changed(put_back) else panic("a booking can go back to its draft time")
+    for change in take list(restored, :every_slot) {
+      is_plain_shift =
+        change is :shift(again, _) and again.start == was and again.is_same_visit(booking)
+      if not is_plain_shift { changes.push(:both(copy put_back, change)) }
+    }
+  }
+
+  changes
+}
