@@ -119,17 +119,36 @@ pub fn single_shifts(allowance: Allowance) -> List<Change> {
 // Returns each way to put one booking back at its draft time, and use its move for something else.
 pub fn exchanges(draft: Template, plan: Template) -> List<Change> {
   var changes = List<Change>()
-  for visit, was in plan.times_in(draft) {
-    booking = plan.bookings[visit]
-    if booking.start == was { continue }
-
-    put_back = Change.shift(booking, was)
+  for move in moves.list(draft, plan) {
+    booking = plan.bookings[move.visit]
+    put_back = Change.shift(booking, move.was)
     restored = plan.changed(put_back) else panic("a booking can go back to its draft time")
     for change in take list(restored, :every_slot) {
       is_plain_shift =
-        change is :shift(again, _) and again.start == was and again.is_same_visit(booking)
+        change is :shift(again, _) and again.start == move.was and again.is_same_visit(booking)
       if not is_plain_shift { changes.push(:both(copy put_back, change)) }
     }
+  }
+
+  changes
+}
+
+// Returns a shift back to their draft time for each named patient who's moved.
+pub fn put_backs(draft: Template, plan: Template) -> List<Change> {
+  claim every change in result {
+    moves.is_put_back(draft, change) and change is :shift(booking, _) and plan.bookings.has(booking)
+  }
+
+  claim every booked in draft.bookings {
+    every booking in plan.bookings {
+      if moves.is_moved_patient(booking, booked) { result.has(:shift(booking, booked.start)) }
+    }
+  }
+
+  var changes = List<Change>()
+  for move in moves.all_pairings(draft, plan) {
+    booking = plan.bookings[move.visit]
+    if booking.patient is not none { changes.push(:shift(booking, move.was)) }
   }
 
   changes

@@ -1,4 +1,5 @@
 // Which bookings a revision moves. Each move is a phone call, so they're counted and kept few.
+// Wherever there's a draft and a plan, the plan has to have the draft's visits.
 part proofs/moves
 
 import ./candidates { Reach }
@@ -72,34 +73,13 @@ pub fn Allowance.further_changes(self, plan: Template) -> List<Change> {
   if @draft.has_names() { candidates.list(plan, :every_slot) } else { [] }
 }
 
-// Whether this is the named patient who has `booked` in the draft, but at another time.
-pub spec fn is_moved_patient(booking: Booking, booked: Booking) -> Bool {
-  booked.patient is not none and booking.is_same_visit(booked) and booking.start != booked.start
+// Whether this is the visit that's `booked` in the draft, but at another time.
+pub spec fn is_away_from(booking: Booking, booked: Booking) -> Bool {
+  booking.is_same_visit(booked) and booking.start != booked.start
 }
 
-// Returns a shift back to their draft time for each named patient who's moved.
-pub fn put_backs(draft: Template, plan: Template) -> List<Change> {
-  claim every change in result {
-    is_put_back(draft, change) and change is :shift(booking, _) and plan.bookings.has(booking)
-  }
-
-  claim every booked in draft.bookings {
-    every booking in plan.bookings {
-      if is_moved_patient(booking, booked) { result.has(:shift(booking, booked.start)) }
-    }
-  }
-
-  var changes = List<Change>()
-  for booked in draft.bookings {
-    if booked.patient is none { continue }
-    for booking in plan.bookings {
-      if booking.is_same_visit(booked) and booking.start != booked.start {
-        changes.push(:shift(booking, booked.start))
-      }
-    }
-  }
-
-  changes
+pub spec fn is_moved_patient(booking: Booking, booked: Booking) -> Bool {
+  booked.patient is not none and is_away_from(booking, booked)
 }
 
 // How many of the draft's lines are left after crossing off one for each line of the plan that's
@@ -116,18 +96,68 @@ spec fn uncrossed(lines: [Booking], others: [Booking]) -> Int {
   uncrossed(lines[..lines.size - 1], others) + Int(is_left)
 }
 
-// How many bookings are away from their draft times. `plan` has to have the draft's visits.
+// Returns the positions of the lines that are left, after crossing off one for each of `others`
+// that's the same. Only unnamed bookings can be alike, and the first of those are crossed off
+// first.
+fn left_over(lines: [Booking], others: [Booking]) -> List<Size> {
+  claim result.size == uncrossed(lines, others)
+
+  var positions = List<Size>()
+  for at, line in lines {
+    alike_before = lines[..at].count(other => other == line)
+    if others.count(other => other == line) <= alike_before { positions.push(at) }
+  }
+
+  positions
+}
+
+// How many bookings are away from their draft times.
 pub fn count(draft: Template, plan: Template) -> Int {
   claim result == missing_from(draft, plan)
 
-  var moved = 0
-  for at, booking in draft.bookings {
-    // Only unnamed bookings can be alike, and as many of those as possible count as unmoved.
-    alike_before = draft.bookings[..at].count(other => other == booking)
-    if plan.bookings.count(other => other == booking) <= alike_before { moved += 1 }
+  left_over(draft.bookings, plan.bookings).size
+}
+
+// `visit` is a position in the plan's bookings, and `was` is another time, which it has in the
+// draft.
+pub data Move { visit: Size, was: TimeOfDay }
+
+// Returns the bookings that are away from their draft times. Unnamed visits of one type are
+// interchangeable, so as many as possible count as unmoved, and the rest are paired in order.
+pub fn list(draft: Template, plan: Template) -> List<Move> {
+  var vacated = left_over(draft.bookings, plan.bookings)
+  left_over(plan.bookings, draft.bookings).map(visit => {
+    at = vacated.find_where(line => draft.bookings[line].is_same_visit(plan.bookings[visit]))
+      else panic("the draft has the same visits")
+    Move { visit, was: draft.bookings[vacated.remove(at)].start }
+  })
+}
+
+// Returns every way to see a booking as moved, in the draft's order. For a named patient, that's
+// just their move in `list`. An unnamed visit could have come from any unnamed line of its type.
+pub fn all_pairings(draft: Template, plan: Template) -> List<Move> {
+  claim every move in result {
+    plan.bookings.get(move.visit) is some(booking) and any booked in draft.bookings {
+      is_away_from(booking, booked) and move.was == booked.start
+    }
   }
 
-  moved
+  claim every booked in draft.bookings {
+    every visit, booking in plan.bookings {
+      if is_away_from(booking, booked) { result.has(Move { visit, was: booked.start }) }
+    }
+  }
+
+  var pairings = List<Move>()
+  for booked in draft.bookings {
+    for visit, booking in plan.bookings {
+      if booking.start != booked.start and booking.is_same_visit(booked) {
+        pairings.push(Move { visit, was: booked.start })
+      }
+    }
+  }
+
+  pairings
 }
 
 // Whether these two visits are of one type, and each could come at the other's time.
@@ -221,13 +251,11 @@ fn trades_back(draft: Template, plan: Template) -> List<(Booking, Booking)> {
 
   var trades = List<(Booking, Booking)>()
   if not plan.has_names() { return trades }
-  for booked in draft.bookings {
-    for first in plan.bookings {
-      if first.start == booked.start or not first.is_same_visit(booked) { continue }
-      for second in plan.bookings {
-        is_in_its_place = second.start == booked.start and second.visit_type == booked.visit_type
-        if is_in_its_place and second.patient != first.patient { trades.push((first, second)) }
-      }
+  for move in all_pairings(draft, plan) {
+    first = plan.bookings[move.visit]
+    for second in plan.bookings {
+      is_in_its_place = second.start == move.was and second.visit_type == first.visit_type
+      if is_in_its_place and second.patient != first.patient { trades.push((first, second)) }
     }
   }
 

@@ -20,6 +20,26 @@ test "a named booking is moved if it leaves its own time, and unnamed ones cover
     == moved
 }
 
+fn described(draft: Template, plan: Template) -> List<Text> {
+  list(draft, plan).map(move => {
+    "{clock.format(plan.bookings[move.visit].start)} was {clock.format(move.was)}"
+  })
+}
+
+test "a booking that's in both templates counts as unmoved" {
+  clinic = samples.exam_and_root_canal()
+  draft = samples.bookings(clinic, "09:00 exam, 09:30 exam, 09:30 exam, 10:00 根管治療")
+  moved = samples.bookings(clinic, "09:00 根管治療, 09:30 exam, 10:00 exam, 12:00 exam")
+  expect described(draft, moved) == ["09:00 was 10:00", "10:00 was 09:00", "12:00 was 09:30"]
+}
+
+test "a named booking was at its own time, and unnamed ones are matched among themselves" {
+  clinic = samples.exam_and_root_canal()
+  draft = samples.bookings(clinic, "09:00 exam for Abe, 09:30 exam for Ito, 10:00 exam, 10:30 exam")
+  moved = samples.bookings(clinic, "09:00 exam, 09:30 exam for Abe, 10:00 exam, 10:30 exam for Ito")
+  expect described(draft, moved) == ["09:00 was 10:30", "09:30 was 09:00", "10:30 was 09:30"]
+}
+
 test "visits trade times to spare a call, if they're of one type and both can come" {
   (draft, plan, traded) = each(
     (
@@ -60,12 +80,16 @@ fn shuffled(seed: Int) -> (Template, Template) {
 
 test "the count is the number of bookings that have a time under Was" (seed: u32) {
   (draft, plan) = shuffled(seed)
-  var moved = 0
-  for at, was in plan.times_in(draft) {
-    if was != plan.bookings[at].start { moved += 1 }
-  }
+  moved = list(draft, plan)
+  expect moved.all(move => move.was != plan.bookings[move.visit].start)
+  expect count(draft, plan) == moved.size
 
-  expect count(draft, plan) == moved
+  // Both come from `left_over`, so this checks them without it: undoing the moves gives the draft.
+  var undone = copy plan.bookings
+  for move in moved { undone[move.visit].start = move.was }
+  for booked in draft.bookings {
+    expect undone.count(line => line == booked) == draft.bookings.count(line => line == booked)
+  }
 }
 
 test "trading keeps the times of each type, and leaves no trade that would help" (seed: u32) {

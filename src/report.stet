@@ -70,11 +70,12 @@ fn bookings_table(clinic: Office, plan: Template, expected: Forecast) -> Text {
 }
 
 fn revised_table(clinic: Office, draft: Template, plan: Template, expected: Forecast) -> Text {
+  var cells = List<Text>.filled(plan.bookings.size, "")
+  for move in moves.list(draft, plan) { cells[move.visit] = clock.format(move.was) }
+
   var rows = booking_rows(clinic, plan)
   rows[0].push("Was")
-  for visit, was in plan.times_in(draft) {
-    rows[visit + 1].push(if was == plan.bookings[visit].start { "" } else { clock.format(was) })
-  }
+  for visit, cell in cells { rows[visit + 1].push(cell) }
 
   waits_table(clinic, rows, expected)
 }

@@ -380,7 +380,7 @@ fn Search.undo_idle_moves(edit self, clinic: Office, days: [Luck]) -> Bool {
   }
 
   var has_undone = false
-  put_backs = moves.put_backs(@allowance.draft, @plan)
+  put_backs = candidates.put_backs(@allowance.draft, @plan)
   for at, change in put_backs {
     invariant if not has_undone {
       @plan == old @plan and every tried in put_backs[..at] {

@@ -325,11 +325,12 @@ test "putting any one patient back at their draft time would cost something" (se
   days = luck.draw_days(clinic, draft, seed, 2)
   plan = revise(clinic, draft, days, each(none, some(5))).plan
   before = score.outcomes(clinic, plan, days)
-  for visit, was in plan.times_in(draft) {
-    booking = plan.bookings[visit]
-    if booking.patient is none or booking.start == was { continue }
+  for move in moves.list(draft, plan) {
+    booking = plan.bookings[move.visit]
+    if booking.patient is none { continue }
 
-    restored = plan.changed(:shift(booking, was)) else panic("they can come at their draft time")
+    restored =
+      plan.changed(:shift(booking, move.was)) else panic("they can come at their draft time")
     after = score.outcomes(clinic, restored, days)
     expect not score.keeps_lunch(clinic.lunch_limit, after)
       or score.cost(clinic, after) > score.cost(clinic, before)

@@ -102,24 +102,3 @@ pub proof fn appointment_is_kept(draft: Template, plan: Template, booked: Bookin
   require same_visits(plan, draft), draft.bookings.has(booked)
   claim keeps_appointment(plan, booked)
 }
-
-// Returns, for each booking, the time that it had in a draft with the same visits. Unnamed visits
-// of one type are interchangeable, so as many as possible count as unmoved, and the rest are paired
-// in order.
-pub fn Template.times_in(self, draft: Template) -> List<TimeOfDay> {
-  var unclaimed = draft.bookings
-  var is_unmoved = List<Bool>()
-  for booking in @bookings {
-    found = unclaimed.find(booking)
-    if found is some(at) { _ = unclaimed.remove(at) }
-    is_unmoved.push(found is not none)
-  }
-
-  List.filled_by(@bookings.size, visit => {
-    booking = @bookings[visit]
-    if is_unmoved[visit] { return booking.start }
-    at = unclaimed.find_where(other => other.is_same_visit(booking))
-      else panic("the draft has the same visits")
-    unclaimed.remove(at).start
-  })
-}

@@ -1,12 +1,5 @@
 import ./samples { exam_and_root_canal }
 
-test "a booking that's in both templates counts as unmoved" {
-  clinic = exam_and_root_canal()
-  draft = samples.bookings(clinic, "09:00 exam, 09:30 exam, 09:30 exam, 10:00 根管治療")
-  moved = samples.bookings(clinic, "09:00 根管治療, 09:30 exam, 10:00 exam, 12:00 exam")
-  expect moved.times_in(draft).map(clock.format) == ["10:00", "09:30", "09:00", "09:30"]
-}
-
 test "at one time and type, unnamed bookings go first, and then names in code point order" {
   draft = samples.bookings(
     exam_and_root_canal(),
@@ -23,11 +16,4 @@ test "names are ordered by their plain forms, however they're typed" {
     "09:00 exam for 高田, 09:00 exam for \u{fa19}田, 09:00 exam for Ito, 09:00 exam for Ａbe",
   )
   expect draft.bookings.map(booking => "{booking.name()}") == ["Ａbe", "Ito", "\u{fa19}田", "高田"]
-}
-
-test "a named booking was at its own time, and unnamed ones are matched among themselves" {
-  clinic = exam_and_root_canal()
-  draft = samples.bookings(clinic, "09:00 exam for Abe, 09:30 exam for Ito, 10:00 exam, 10:30 exam")
-  moved = samples.bookings(clinic, "09:00 exam, 09:30 exam for Abe, 10:00 exam, 10:30 exam for Ito")
-  expect moved.times_in(draft).map(clock.format) == ["10:30", "09:00", "10:00", "09:30"]
 }
