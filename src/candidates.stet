@@ -117,9 +117,16 @@ pub fn single_shifts(allowance: Allowance) -> List<Change> {
 }
 
 // Returns each way to put one booking back at its draft time, and use its move for something else.
-pub fn exchanges(draft: Template, plan: Template) -> List<Change> {
+// There are none until the moves are running out.
+pub fn exchanges(allowance: Allowance, plan: Template) -> List<Change> {
+  most = allowance.max_moves else return []
+  has_room_for_a_swap = most - moves.count(allowance.draft, plan) >= 2
+
+  // Exchanging an only move gives another single shift, and the search ends by trying them all.
+  if has_room_for_a_swap or most == 1 { return [] }
+
   var changes = List<Change>()
-  for move in moves.list(draft, plan) {
+  for move in moves.list(allowance.draft, plan) {
     booking = plan.bookings[move.visit]
     put_back = Change.shift(booking, move.was)
     restored = plan.changed(put_back) else panic("a booking can go back to its draft time")

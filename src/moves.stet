@@ -2,7 +2,6 @@
 // Wherever there's a draft and a plan, the plan has to have the draft's visits.
 part proofs/moves
 
-import ./candidates { Reach }
 import ./clock { TimeOfDay }
 import ./template { Booking, Change, Template, same_visits }
 
@@ -10,19 +9,6 @@ pub type MaxMoves = Int where it >= 0
 
 // How far a revision may stray from its draft.
 pub data Allowance { draft: Template, max_moves: MaxMoves? }
-
-pub fn Allowance.is_limited(self) -> Bool { @max_moves is not none }
-
-// Doubling steps are quicker, but could jump over the only times that a patient can come, or the
-// best use of a scarce move.
-pub fn Allowance.reach(self) -> Reach {
-  if @draft.has_names() or @is_limited() { :every_slot } else { :doubling_steps }
-}
-
-// How many of the allowed moves the template uses up. With no limit, moves are free.
-pub fn Allowance.spent(self, plan: Template) -> Int {
-  if @is_limited() { count(@draft, plan) } else { 0 }
-}
 
 pub spec fn Allowance.has_room_for(self, plan: Template) -> Bool {
   if @max_moves is some(most) { missing_from(@draft, plan) <= most }
@@ -54,23 +40,6 @@ pub fn Allowance.apply(self, plan: Template, change: Change) -> Template? {
   after = without_needless_moves(@draft, try plan.changed(change))
   if @max_moves is some(most) and count(@draft, after) > most { return none }
   after
-}
-
-// Returns the changes that a pass of the search looks at first.
-pub fn Allowance.first_changes(self, plan: Template) -> List<Change> {
-  candidates.list(plan, if @is_limited() { :every_slot } else { :doubling_steps })
-}
-
-// Returns a longer list, for when none of those helps.
-pub fn Allowance.further_changes(self, plan: Template) -> List<Change> {
-  if @max_moves is some(most) {
-    // Exchanging an only move gives another single shift, and the search ends by trying them all.
-    if most == 1 { return [] }
-    has_room_for_a_swap = most - @spent(plan) >= 2
-    return if has_room_for_a_swap { [] } else { candidates.exchanges(@draft, plan) }
-  }
-
-  if @draft.has_names() { candidates.list(plan, :every_slot) } else { [] }
 }
 
 // Whether this is the visit that's `booked` in the draft, but at another time.

@@ -1,20 +1,14 @@
 // Improves a draft by one change at a time, until no change helps.
 //
-// Each pass screens the possible changes on a small sample of the days. Then it tries the
-// promising ones, best first, on all of the days, and only that decides whether one is kept. A
-// sample can miss a rare delay, so if none is kept, the pass goes on to try every change. If
-// none of those is kept either, it puts back any patient whose move gains nothing.
-//
-// Under `--max-moves`, moves are scarce. A pass then ends as soon as it has spent any, and once
-// they run out, one can be taken back to pay for a better one.
-//
-// A sample can lead the search down the wrong path. So if it ends up breaking the lunch limit, or
-// moves are scarce, every single shift of the draft is judged on all of the days. If the best of
-// those does better, the search starts again from there.
+// The search makes passes, and each goes through the stages that modes.stet lists for its mode. A
+// stage may choose its changes on a sample of the days, but only all of the days decide whether one
+// is kept. A sample can still lead the search down the wrong path, so in the end it may start again
+// from the draft's best single shift.
 import parallel
-import ./candidates
+import ./candidates { Reach }
 import ./clock { TimeOfDay }
 import ./luck { Luck }
+import ./modes { Mode, Stage }
 import ./moves { Allowance, MaxMoves }
 import ./office { Office }
 import ./score { Outcome }
@@ -114,7 +108,7 @@ pub fn revise(
 
   // No shift, swap or slide is left that keeps the limit and saves a tenth of a minute a day.
   claim if result.keeps_lunch {
-    every change in candidates.list(result.plan, allowed.reach()) {
+    every change in candidates.list(result.plan, promised_reach(allowed)) {
       if allowed.apply(result.plan, change) is some(candidate) {
         not is_clear_gain(
           clinic,
@@ -140,7 +134,7 @@ pub fn revise(
 
   // With any name or a limit, the list has every slot that a booking's line allows.
   claim if result.keeps_lunch and (draft.has_names() or max_moves is not none) {
-    changes = candidates.list(result.plan, allowed.reach())
+    changes = candidates.list(result.plan, promised_reach(allowed))
     every booking in result.plan.bookings {
       candidates.has_every_shift(result.plan, changes, booking)
     }
@@ -148,10 +142,17 @@ pub fn revise(
 
   proof moves.nothing_is_missing_from_itself(draft)
   allowance = Allowance { draft, max_moves }
-  var search = Search { allowance, plan: draft, outcomes: score.outcomes(clinic, draft, days) }
+  mode = Mode.of(allowance)
+  var search = Search {
+    allowance,
+    mode,
+    plan: draft,
+    outcomes: score.outcomes(clinic, draft, days),
+  }
+
   search.improve(clinic, days)
   if search.better_start(clinic, days) is some(plan) {
-    search = Search { allowance, plan, outcomes: score.outcomes(clinic, plan, days), kept: 1 }
+    search = Search { allowance, mode, plan, outcomes: score.outcomes(clinic, plan, days), kept: 1 }
     search.improve(clinic, days)
   }
 
@@ -165,6 +166,7 @@ pub fn revise(
 // The best template so far, and how it does on each of the days.
 type Search {
   allowance: Allowance,
+  mode: Mode,
   plan: Template,
   outcomes: List<Outcome>,
   kept: Int = 0,
@@ -178,14 +180,14 @@ fn Search.improve(edit self, clinic: Office, days: [Luck]) {
   claim @allowance == old @allowance and @allowance.admits(@plan)
   claim is_no_worse(clinic, old @outcomes, @outcomes)
   claim if score.keeps_lunch(clinic.lunch_limit, @outcomes) {
-    every change in candidates.list(@plan, @allowance.reach()) {
+    every change in candidates.list(@plan, promised_reach(@allowance)) {
       if @allowance.apply(@plan, change) is some(candidate) {
         not is_clear_gain(clinic, @outcomes, score.outcomes(clinic, candidate, days))
       }
     }
   }
 
-  claim if not @allowance.draft.has_names() and not @allowance.is_limited() {
+  claim if not @allowance.draft.has_names() and not @mode.are_moves_scarce {
     every change in candidates.list(@plan, :doubling_steps) {
       if @plan.changed(change) is some(candidate) {
         not is_clear_gain(clinic, @outcomes, score.outcomes(clinic, candidate, days))
@@ -210,12 +212,45 @@ fn Search.improve(edit self, clinic: Office, days: [Luck]) {
     invariant @allowance == old @allowance and @allowance.admits(@plan)
     invariant is_no_worse(clinic, old @outcomes, @outcomes)
 
-    has_improved = @try_promising(clinic, days, @allowance.first_changes(@plan), pass)
-      or @try_promising(clinic, days, @allowance.further_changes(@plan), pass)
-      or @try_each(clinic, days, @unscreened_changes(clinic, days))
-      or @undo_idle_moves(clinic, days)
-    if not has_improved { break }
+    if not @make_pass(clinic, days, pass) { break }
     pass += 1
+  }
+}
+
+// Goes through the mode's stages until one keeps a change. Returns whether any did.
+fn Search.make_pass(edit self, clinic: Office, days: [Luck], pass: Int) -> Bool {
+  stages = @mode.stages()
+  for stage in stages {
+    if @try_stage(clinic, days, stage, pass) { return true }
+  }
+
+  false
+}
+
+// Returns whether any change was kept.
+fn Search.try_stage(edit self, clinic: Office, days: [Luck], stage: Stage, pass: Int) -> Bool {
+  changes = match stage {
+    :screened(reach) => @screened(clinic, days, candidates.list(@plan, reach), pass)
+    :shortlisted(reach) => @shortlisted(clinic, days, candidates.list(@plan, reach), pass)
+    :exchanges => @shortlisted(clinic, days, candidates.exchanges(@allowance, @plan), pass)
+    :in_turn(reach) => candidates.list(@plan, reach)
+    :best_first(reach) => @best_first(clinic, days, @outcomes, candidates.list(@plan, reach))
+    :put_backs => return @undo_idle_moves(clinic, days)
+  }
+
+  @try_each(clinic, days, changes)
+}
+
+// How many scarce moves the template uses up.
+fn Search.spent(self, plan: Template) -> Int {
+  if @mode.are_moves_scarce { moves.count(@allowance.draft, plan) } else { 0 }
+}
+
+spec fn promised_reach(allowance: Allowance) -> Reach {
+  if allowance.draft.has_names() or allowance.max_moves is not none {
+    :every_slot
+  } else {
+    :doubling_steps
   }
 }
 
@@ -239,7 +274,7 @@ fn Search.better_start(self, clinic: Office, days: [Luck]) -> Template? {
             is_no_worse(clinic, after, score.outcomes(clinic, best, days))
           } else if score.keeps_lunch(clinic.lunch_limit, after) {
             score.keeps_lunch(clinic.lunch_limit, @outcomes)
-              and not (@allowance.is_limited() and is_clear_gain(clinic, @outcomes, after))
+              and not (@mode.are_moves_scarce and is_clear_gain(clinic, @outcomes, after))
           }
         }
       }
@@ -247,7 +282,7 @@ fn Search.better_start(self, clinic: Office, days: [Luck]) -> Template? {
   }
 
   keeps_lunch = score.keeps_lunch(clinic.lunch_limit, @outcomes)
-  if keeps_lunch and not @allowance.is_limited() { return none }
+  if keeps_lunch and not @mode.are_moves_scarce { return none }
 
   best = try best_within_lunch_limit(
     clinic,
@@ -298,22 +333,6 @@ fn best_within_lunch_limit(
   plan.changed(changes[best])
 }
 
-inline fn Search.try_promising(
-  edit self,
-  clinic: Office,
-  days: [Luck],
-  changes: [Change],
-  pass: Int,
-) -> Bool {
-  @try_each(clinic, days, @promising_changes(clinic, days, changes, pass))
-}
-
-// Returns every change that could help. If moves are scarce, the best is first.
-fn Search.unscreened_changes(self, clinic: Office, days: [Luck]) -> List<Change> {
-  changes = candidates.list(@plan, @allowance.reach())
-  if @allowance.is_limited() { @best_first(clinic, days, @outcomes, changes) } else { changes }
-}
-
 // Tries the changes in turn on all of the days, and keeps each that helps, until one spends a
 // scarce move. Returns whether any helped.
 fn Search.try_each(edit self, clinic: Office, days: [Luck], changes: [Change]) -> Bool {
@@ -332,7 +351,7 @@ fn Search.try_each(edit self, clinic: Office, days: [Luck], changes: [Change]) -
     }
   }
 
-  claim if not result and not @plan.has_names() and not @allowance.is_limited() {
+  claim if not result and not @plan.has_names() and not @mode.are_moves_scarce {
     every change in changes {
       if @plan.changed(change) is some(candidate) {
         not is_clear_gain(clinic, @outcomes, score.outcomes(clinic, candidate, days))
@@ -346,7 +365,7 @@ fn Search.try_each(edit self, clinic: Office, days: [Luck], changes: [Change]) -
     outcomes = score.outcomes(clinic, candidate, days)
     match judge(clinic, @outcomes, outcomes) {
       :better => {
-        spends_a_move = @allowance.spent(candidate) > @allowance.spent(@plan)
+        spends_a_move = @spent(candidate) > @spent(@plan)
         @plan = candidate
         @outcomes = outcomes
         @kept += 1
@@ -466,7 +485,7 @@ fn stayed_late(days: [Outcome]) -> Int {
 }
 
 // Returns the changes that do better than the template on a sample of the days, best first.
-fn Search.promising_changes(
+fn Search.screened(
   self,
   clinic: Office,
   days: [Luck],
@@ -476,10 +495,18 @@ fn Search.promising_changes(
   is_mending_lunch = not score.keeps_lunch(clinic.lunch_limit, @outcomes)
   chosen = if is_mending_lunch { worst_lunch_days(@outcomes) } else { sample_days(days.size, pass) }
 
-  var promising =
-    @best_first(clinic, chosen.map(at => copy days[at]), chosen.map(at => @outcomes[at]), changes)
-  if not @allowance.is_limited() { return promising }
+  @best_first(clinic, chosen.map(at => copy days[at]), chosen.map(at => @outcomes[at]), changes)
+}
 
+// Returns the best of the screened changes, with the finalists ranked again on all of the days.
+fn Search.shortlisted(
+  self,
+  clinic: Office,
+  days: [Luck],
+  changes: [Change],
+  pass: Int,
+) -> List<Change> {
+  var promising = @screened(clinic, days, changes, pass)
   promising.truncate(shortlist_size)
   others = promising.split_off(min(finalist_count, promising.size))
   @best_first(clinic, days, @outcomes, promising) + others
@@ -506,16 +533,16 @@ fn Search.best_first(
 
   is_mending_lunch = not score.keeps_lunch(clinic.lunch_limit, @outcomes)
   to_beat = rank(clinic, before, is_mending_lunch)
-  spent = @allowance.spent(@plan)
+  spent = @spent(@plan)
 
   priorities = parallel.map(changes, change => {
     candidate = try @allowance.apply(@plan, change)
     after = score.outcomes(clinic, candidate, days)
-    calls = max(@allowance.spent(candidate) - spent, 1)
+    calls = max(@spent(candidate) - spent, 1)
 
     // Going further than the lunch limit asks would waste a scarce move.
     if is_mending_lunch
-        and @allowance.is_limited()
+        and @mode.are_moves_scarce
         and score.keeps_lunch(clinic.lunch_limit, after) {
       return some(Priority { can_wait: false, rank: (calls, score.cost(clinic, after)) })
     }
