@@ -157,3 +157,11 @@ pub fn cost(clinic: Office, days: [Outcome]) -> Int {
     outcome.waiting + clinic.overtime_weight * (outcome.lunch_overrun + outcome.overtime)
   })
 }
+
+// Patients' total time in lunch.
+pub fn stayed_into_lunch(days: [Outcome]) -> Int { days.sum(outcome => outcome.stayed_into_lunch) }
+
+// Patients' total time in lunch and after closing.
+pub fn stayed_late(days: [Outcome]) -> Int {
+  days.sum(outcome => outcome.stayed_into_lunch + outcome.stayed_after_closing)
+}

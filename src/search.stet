@@ -11,6 +11,7 @@ import ./luck { Luck }
 import ./modes { Mode, Stage }
 import ./moves { Allowance, MaxMoves }
 import ./office { Office }
+import ./ranking { Goal, Priority, Totals }
 import ./score { Outcome }
 import ./template { Change, Template, same_visits }
 
@@ -29,7 +30,7 @@ pub data Revision {
   plan: Template,
   keeps_lunch: Bool = true,  // if not, `plan` is the draft
   kept: Int = 0,
-  rejected_for_lunch: Int = 0,  // different changes that would otherwise have been kept
+  rejected_for_lunch: Int = 0,  // changes that would have been kept, but for the lunch limit
 }
 
 pub fn revise(
@@ -157,6 +158,8 @@ pub fn revise(
   }
 
   if not score.keeps_lunch(clinic.lunch_limit, search.outcomes) {
+    // The changes that it made only got closer to the limit. They're all thrown away because they
+    // still break it, so those are the ones that the manager is told were rejected.
     return Revision { plan: draft, keeps_lunch: false, rejected_for_lunch: search.kept }
   }
 
@@ -453,7 +456,7 @@ fn judge(clinic: Office, before: [Outcome], after: [Outcome]) -> Verdict {
 
   keeps_lunch = score.keeps_lunch(clinic.lunch_limit, after)
   if not score.keeps_lunch(clinic.lunch_limit, before) {
-    is_closer = keeps_lunch or stayed_into_lunch(after) < stayed_into_lunch(before)
+    is_closer = keeps_lunch or score.stayed_into_lunch(after) < score.stayed_into_lunch(before)
     return if is_closer { :better } else { :no_better }
   }
 
@@ -461,7 +464,8 @@ fn judge(clinic: Office, before: [Outcome], after: [Outcome]) -> Verdict {
   // as progress, so that the other can be moved next.
   saving = score.cost(clinic, before) - score.cost(clinic, after)
   helps = is_worth_a_move(saving, before.size)
-    or (saving >= 0 and is_worth_a_move(stayed_late(before) - stayed_late(after), before.size))
+    or (saving >= 0
+      and is_worth_a_move(score.stayed_late(before) - score.stayed_late(after), before.size))
 
   if not helps { :no_better } else if keeps_lunch { :better } else { :breaks_lunch }
 }
@@ -471,17 +475,11 @@ fn costs_nothing(clinic: Office, before: [Outcome], after: [Outcome]) -> Bool {
 
   score.keeps_lunch(clinic.lunch_limit, after)
     and score.cost(clinic, after) <= score.cost(clinic, before)
-    and stayed_late(after) <= stayed_late(before)
+    and score.stayed_late(after) <= score.stayed_late(before)
 }
 
 fn is_worth_a_move(minutes_saved: Int, day_count: Int) -> Bool {
   minutes_saved > 0 and minutes_saved * days_per_minute_saved >= day_count
-}
-
-fn stayed_into_lunch(days: [Outcome]) -> Int { days.sum(outcome => outcome.stayed_into_lunch) }
-
-fn stayed_late(days: [Outcome]) -> Int {
-  days.sum(outcome => outcome.stayed_into_lunch + outcome.stayed_after_closing)
 }
 
 // Returns the changes that do better than the template on a sample of the days, best first.
@@ -531,25 +529,13 @@ fn Search.best_first(
     }
   }
 
-  is_mending_lunch = not score.keeps_lunch(clinic.lunch_limit, @outcomes)
-  to_beat = rank(clinic, before, is_mending_lunch)
+  goal = @goal(clinic)
+  to_beat = Totals.of(clinic, before)
   spent = @spent(@plan)
-
   priorities = parallel.map(changes, change => {
     candidate = try @allowance.apply(@plan, change)
-    after = score.outcomes(clinic, candidate, days)
     calls = max(@spent(candidate) - spent, 1)
-
-    // Going further than the lunch limit asks would waste a scarce move.
-    if is_mending_lunch
-        and @mode.are_moves_scarce
-        and score.keeps_lunch(clinic.lunch_limit, after) {
-      return some(Priority { can_wait: false, rank: (calls, score.cost(clinic, after)) })
-    }
-
-    (minutes, tiebreak) = rank(clinic, after, is_mending_lunch)
-    if (minutes, tiebreak) >= to_beat { return none }
-    some(Priority { can_wait: true, rank: ((minutes - to_beat.0) / calls, tiebreak) })
+    Priority.of(clinic, goal, to_beat, score.outcomes(clinic, candidate, days), calls)
   })
 
   var ranked = List<(Priority, Change)>()
@@ -561,19 +547,13 @@ fn Search.best_first(
     if priorities[at] is some(priority) { ranked.push((priority, change)) }
   }
 
-  ranked.sort_by(((priority, change)) => (priority, change.distance(@plan.hours)))
+  ranked.sort_by(((priority, change)) => (priority.sort_key(), change.distance(@plan.hours)))
   ranked.map(((_, change)) => change)
 }
 
-// Lower goes first.
-data Priority { can_wait: Bool, rank: (Int, Int) }
-
-Priority is Ordered
-
-// Lower is better.
-fn rank(clinic: Office, days: [Outcome], is_mending_lunch: Bool) -> (Int, Int) {
-  cost = score.cost(clinic, days)
-  if is_mending_lunch { (stayed_into_lunch(days), cost) } else { (cost, stayed_late(days)) }
+fn Search.goal(self, clinic: Office) -> Goal {
+  if score.keeps_lunch(clinic.lunch_limit, @outcomes) { return :lower_score }
+  if @mode.are_moves_scarce { :meet_lunch_limit } else { :clear_lunch }
 }
 
 // Each pass has its own sample, so a change that's unlucky on one gets another chance.

@@ -334,6 +334,6 @@ test "putting any one patient back at their draft time would cost something" (se
     after = score.outcomes(clinic, restored, days)
     expect not score.keeps_lunch(clinic.lunch_limit, after)
       or score.cost(clinic, after) > score.cost(clinic, before)
-      or stayed_late(after) > stayed_late(before)
+      or score.stayed_late(after) > score.stayed_late(before)
   }
 }
