@@ -10,9 +10,7 @@ pub type Reach = doubling_steps | every_slot
 // Returns the changes that are worth trying, and that the patients can come for: shifts, slides and
 // every swap that makes a difference.
 pub fn list(plan: Template, reach: Reach) -> List<Change> {
-  claim if reach is :every_slot {
-    every booking in plan.bookings { has_every_shift(plan, result, booking) }
-  }
+  claim if reach is :every_slot { has_every_shift(plan, result) }
 
   var distinct = plan.bookings
   distinct.dedup()
@@ -20,7 +18,7 @@ pub fn list(plan: Template, reach: Reach) -> List<Change> {
   var changes = List<Change>()
   for at, booking in distinct {
     invariant if reach is :every_slot {
-      every done in distinct[..at] { has_every_shift(plan, changes, done) }
+      every done in distinct[..at] { has_every_shift_of(plan, changes, done) }
     }
 
     changes.append(shifts_of(plan, booking, reach))
@@ -34,8 +32,12 @@ pub fn list(plan: Template, reach: Reach) -> List<Change> {
   changes + possible_slides(plan).map(slide => Change.slide(slide))
 }
 
-// Whether there's a shift to each other slot that the booking's line allows.
-pub spec fn has_every_shift(plan: Template, changes: [Change], booking: Booking) -> Bool {
+// Whether the changes take each booking to each other slot that its line allows.
+pub spec fn has_every_shift(plan: Template, changes: [Change]) -> Bool {
+  every booking in plan.bookings { has_every_shift_of(plan, changes, booking) }
+}
+
+spec fn has_every_shift_of(plan: Template, changes: [Change], booking: Booking) -> Bool {
   every to: TimeOfDay {
     if to != booking.start and plan.hours.is_slot(to) and booking.allows(to) {
       changes.has(:shift(booking, to))
@@ -44,7 +46,7 @@ pub spec fn has_every_shift(plan: Template, changes: [Change], booking: Booking)
 }
 
 fn shifts_of(plan: Template, booking: Booking, reach: Reach) -> List<Change> {
-  claim if reach is :every_slot { has_every_shift(plan, result, booking) }
+  claim if reach is :every_slot { has_every_shift_of(plan, result, booking) }
 
   slots = plan.hours.slots()
   times = match reach {
@@ -98,9 +100,7 @@ fn possible_slides(plan: Template) -> List<Slide> {
 
 // Returns each shift of one of the draft's bookings that's allowed, with the shortest first.
 pub fn single_shifts(allowance: Allowance) -> List<Change> {
-  claim if allowance.max_moves != 0 {
-    every booked in allowance.draft.bookings { has_every_shift(allowance.draft, result, booked) }
-  }
+  claim if allowance.max_moves != 0 { has_every_shift(allowance.draft, result) }
 
   claim every change in result {
     if allowance.draft.changed(change) is some(shifted) { allowance.admits(shifted) }
@@ -153,7 +153,14 @@ pub fn put_backs(draft: Template, plan: Template) -> List<Change> {
   }
 
   var changes = List<Change>()
-  for move in moves.all_pairings(draft, plan) {
+  pairings = moves.all_pairings(draft, plan)
+  for at, move in pairings {
+    invariant every done in pairings[..at] {
+      if plan.bookings.get(done.visit) is some(moved) and moved.patient is not none {
+        changes.has(:shift(moved, done.was))
+      }
+    }
+
     booking = plan.bookings[move.visit]
     if booking.patient is not none { changes.push(:shift(booking, move.was)) }
   }

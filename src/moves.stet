@@ -220,7 +220,17 @@ fn trades_back(draft: Template, plan: Template) -> List<(Booking, Booking)> {
 
   var trades = List<(Booking, Booking)>()
   if not plan.has_names() { return trades }
-  for move in all_pairings(draft, plan) {
+  pairings = all_pairings(draft, plan)
+  for at, move in pairings {
+    invariant every done in pairings[..at] {
+      every other in plan.bookings {
+        if plan.bookings.get(done.visit) is some(moved)
+            and brings_back(Booking { ..moved, start: done.was }, moved, other) {
+          trades.has((moved, other))
+        }
+      }
+    }
+
     first = plan.bookings[move.visit]
     for second in plan.bookings {
       is_in_its_place = second.start == move.was and second.visit_type == first.visit_type

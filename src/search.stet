@@ -4,6 +4,8 @@
 // stage may choose its changes on a sample of the days, but only all of the days decide whether one
 // is kept. A sample can still lead the search down the wrong path, so in the end it may start again
 // from the draft's best single shift.
+part search_rules, proofs/search
+
 import parallel
 import ./candidates { Reach }
 import ./clock { TimeOfDay }
@@ -39,6 +41,11 @@ pub fn revise(
   days: [Luck],
   max_moves: MaxMoves? = none,
 ) -> Revision {
+  spec allowed = Allowance { draft, max_moves }
+  spec limit = clinic.lunch_limit
+  spec revised = score.outcomes(clinic, result.plan, days)
+
+  // It has just the draft's visits, on the draft's grid.
   claim same_visits(result.plan, draft) and result.plan.hours == draft.hours
 
   // Each named patient is there once, with their own type of visit, at a time that their line
@@ -55,90 +62,32 @@ pub fn revise(
 
   // Nobody is phoned for nothing: no trade of times would spare a call, and no named patient could
   // go back to their draft time at no cost.
-  spec allowed = Allowance { draft, max_moves }
   claim moves.has_no_needless_move(draft, result.plan)
-  claim every booked in draft.bookings {
-    every booking in result.plan.bookings {
-      if moves.is_moved_patient(booking, booked) {
-        allowed.apply(result.plan, :shift(booking, booked.start)) is some(restored)
-          and not is_free(
-            clinic,
-            score.outcomes(clinic, result.plan, days),
-            score.outcomes(clinic, restored, days),
-          )
-      }
-    }
-  }
+  claim nobody_could_go_back(clinic, days, allowed, result.plan)
 
   // The manager is never handed a new template that breaks the lunch limit.
   claim result.keeps_lunch or result.plan == draft
-  claim result.keeps_lunch
-    == score.keeps_lunch(clinic.lunch_limit, score.outcomes(clinic, result.plan, days))
+  claim result.keeps_lunch == score.keeps_lunch(limit, revised)
+
+  // A draft that keeps the limit is never made worse.
+  claim is_no_worse(clinic, score.outcomes(clinic, draft, days), revised)
 
   // It never gives up where one shift of the draft would keep the limit.
   claim if not result.keeps_lunch and max_moves != 0 {
-    every booked in draft.bookings {
-      every to: TimeOfDay {
-        if to != booked.start
-            and draft.changed(:shift(booked, to)) is some(shifted)
-            and score.outcomes(clinic, shifted, days) returns after {
-          not score.keeps_lunch(clinic.lunch_limit, after)
-        }
-      }
-    }
+    after_every_shift(clinic, days, draft, after => not score.keeps_lunch(limit, after))
   }
 
   // Scarce moves never do clearly less good than one shift of the draft would have.
   claim if max_moves is some(most) and most >= 1 {
-    every booked in draft.bookings {
-      every to: TimeOfDay {
-        if to != booked.start
-            and draft.changed(:shift(booked, to)) is some(shifted)
-            and score.outcomes(clinic, shifted, days) returns after {
-          not is_clear_gain(clinic, score.outcomes(clinic, result.plan, days), after)
-        }
-      }
-    }
+    after_every_shift(clinic, days, draft, after => not is_clear_gain(clinic, revised, after))
   }
 
-  // A draft that keeps the limit is never made worse.
-  claim if score.keeps_lunch(clinic.lunch_limit, score.outcomes(clinic, draft, days)) {
-    score.cost(clinic, score.outcomes(clinic, result.plan, days))
-      <= score.cost(clinic, score.outcomes(clinic, draft, days))
-  }
-
-  // No shift, swap or slide is left that keeps the limit and saves a tenth of a minute a day.
-  claim if result.keeps_lunch {
-    every change in candidates.list(result.plan, promised_reach(allowed)) {
-      if allowed.apply(result.plan, change) is some(candidate) {
-        not is_clear_gain(
-          clinic,
-          score.outcomes(clinic, result.plan, days),
-          score.outcomes(clinic, candidate, days),
-        )
-      }
-    }
-  }
-
-  // With no names and no limit, that holds of the changed template itself, whatever `apply` does.
-  claim if result.keeps_lunch and not draft.has_names() and max_moves is none {
-    every change in candidates.list(result.plan, :doubling_steps) {
-      if result.plan.changed(change) is some(candidate) {
-        not is_clear_gain(
-          clinic,
-          score.outcomes(clinic, result.plan, days),
-          score.outcomes(clinic, candidate, days),
-        )
-      }
-    }
-  }
-
-  // With any name or a limit, the list has every slot that a booking's line allows.
-  claim if result.keeps_lunch and (draft.has_names() or max_moves is not none) {
-    changes = candidates.list(result.plan, promised_reach(allowed))
-    every booking in result.plan.bookings {
-      candidates.has_every_shift(result.plan, changes, booking)
-    }
+  // No shift, swap or slide is left that keeps the limit and saves a tenth of a minute a day. With
+  // any name or `--max-moves`, that covers every slot that a booking's line allows.
+  claim if result.keeps_lunch
+      and candidates.list(result.plan, promised_reach(allowed)) returns listed {
+    no_clear_gain_is_left(clinic, days, allowed, result.plan, listed)
+      and (is_plain(allowed) or candidates.has_every_shift(result.plan, listed))
   }
 
   proof moves.nothing_is_missing_from_itself(draft)
@@ -178,42 +127,13 @@ type Search {
 
 // Makes changes until none helps.
 fn Search.improve(edit self, clinic: Office, days: [Luck]) {
-  proved require @outcomes == score.outcomes(clinic, @plan, days) and @allowance.admits(@plan)
-  claim @outcomes == score.outcomes(clinic, @plan, days)
-  claim @allowance == old @allowance and @allowance.admits(@plan)
-  claim is_no_worse(clinic, old @outcomes, @outcomes)
-  claim if score.keeps_lunch(clinic.lunch_limit, @outcomes) {
-    every change in candidates.list(@plan, promised_reach(@allowance)) {
-      if @allowance.apply(@plan, change) is some(candidate) {
-        not is_clear_gain(clinic, @outcomes, score.outcomes(clinic, candidate, days))
-      }
-    }
-  }
-
-  claim if not @allowance.draft.has_names() and not @mode.are_moves_scarce {
-    every change in candidates.list(@plan, :doubling_steps) {
-      if @plan.changed(change) is some(candidate) {
-        not is_clear_gain(clinic, @outcomes, score.outcomes(clinic, candidate, days))
-      }
-    }
-  } by {
-    template.no_name_appears(@allowance.draft, @plan)
-  }
-
-  claim every booked in @allowance.draft.bookings {
-    every booking in @plan.bookings {
-      if moves.is_moved_patient(booking, booked) {
-        @allowance.apply(@plan, :shift(booking, booked.start)) is some(restored)
-          and not is_free(clinic, @outcomes, score.outcomes(clinic, restored, days))
-      }
-    }
-  }
+  proved require @is_sound(clinic, days)
+  claim @follows(old self, clinic, days)
+  claim @is_finished(clinic, days)
 
   var pass = 0
   loop {
-    invariant @outcomes == score.outcomes(clinic, @plan, days)
-    invariant @allowance == old @allowance and @allowance.admits(@plan)
-    invariant is_no_worse(clinic, old @outcomes, @outcomes)
+    invariant @follows(old self, clinic, days)
 
     if not @make_pass(clinic, days, pass) { break }
     pass += 1
@@ -222,8 +142,15 @@ fn Search.improve(edit self, clinic: Office, days: [Luck]) {
 
 // Goes through the mode's stages until one keeps a change. Returns whether any did.
 fn Search.make_pass(edit self, clinic: Office, days: [Luck], pass: Int) -> Bool {
+  proved require @is_sound(clinic, days)
+  claim @follows(old self, clinic, days)
+  claim result or @is_finished(clinic, days)
+
   stages = @mode.stages()
-  for stage in stages {
+  for at, stage in stages {
+    invariant @follows(old self, clinic, days)
+    invariant every done in stages[..at] { is_settled(clinic, days, @allowance, @plan, done) }
+
     if @try_stage(clinic, days, stage, pass) { return true }
   }
 
@@ -232,6 +159,13 @@ fn Search.make_pass(edit self, clinic: Office, days: [Luck], pass: Int) -> Bool 
 
 // Returns whether any change was kept.
 fn Search.try_stage(edit self, clinic: Office, days: [Luck], stage: Stage, pass: Int) -> Bool {
+  proved require @is_sound(clinic, days)
+  proved require if stage is :best_first(_) { @mode.are_moves_scarce }
+  claim @follows(old self, clinic, days)
+  claim if not result {
+    @plan == old @plan and is_settled(clinic, days, @allowance, @plan, stage)
+  }
+
   changes = match stage {
     :screened(reach) => @screened(clinic, days, candidates.list(@plan, reach), pass)
     :shortlisted(reach) => @shortlisted(clinic, days, candidates.list(@plan, reach), pass)
@@ -249,14 +183,6 @@ fn Search.spent(self, plan: Template) -> Int {
   if @mode.are_moves_scarce { moves.count(@allowance.draft, plan) } else { 0 }
 }
 
-spec fn promised_reach(allowance: Allowance) -> Reach {
-  if allowance.draft.has_names() or allowance.max_moves is not none {
-    :every_slot
-  } else {
-    :doubling_steps
-  }
-}
-
 // Returns the draft after its best single shift, if that keeps the lunch limit where the search
 // didn't, or makes clearly better use of scarce moves.
 fn Search.better_start(self, clinic: Office, days: [Luck]) -> Template? {
@@ -268,20 +194,14 @@ fn Search.better_start(self, clinic: Office, days: [Luck]) -> Template? {
   }
 
   claim if @allowance.max_moves != 0 {
-    every booked in @allowance.draft.bookings {
-      every to: TimeOfDay {
-        if to != booked.start
-            and @allowance.draft.changed(:shift(booked, to)) is some(shifted)
-            and score.outcomes(clinic, shifted, days) returns after {
-          if result is some(best) {
-            is_no_worse(clinic, after, score.outcomes(clinic, best, days))
-          } else if score.keeps_lunch(clinic.lunch_limit, after) {
-            score.keeps_lunch(clinic.lunch_limit, @outcomes)
-              and not (@mode.are_moves_scarce and is_clear_gain(clinic, @outcomes, after))
-          }
-        }
+    after_every_shift(clinic, days, @allowance.draft, after => {
+      if result is some(best) {
+        is_no_worse(clinic, after, score.outcomes(clinic, best, days))
+      } else if score.keeps_lunch(clinic.lunch_limit, after) {
+        score.keeps_lunch(clinic.lunch_limit, @outcomes)
+          and not (@mode.are_moves_scarce and is_clear_gain(clinic, @outcomes, after))
       }
-    }
+    })
   }
 
   keeps_lunch = score.keeps_lunch(clinic.lunch_limit, @outcomes)
@@ -339,31 +259,20 @@ fn best_within_lunch_limit(
 // Tries the changes in turn on all of the days, and keeps each that helps, until one spends a
 // scarce move. Returns whether any helped.
 fn Search.try_each(edit self, clinic: Office, days: [Luck], changes: [Change]) -> Bool {
-  proved require @outcomes == score.outcomes(clinic, @plan, days)
-  claim @outcomes == score.outcomes(clinic, @plan, days)
-  claim same_visits(@plan, old @plan) and @plan.hours == old @plan.hours
-  claim @allowance == old @allowance
-    and (@plan == old @plan
-      or (@allowance.has_room_for(@plan) and moves.has_no_needless_move(@allowance.draft, @plan)))
-  claim is_no_worse(clinic, old @outcomes, @outcomes)
+  proved require @is_sound(clinic, days)
+  claim @follows(old self, clinic, days)
   claim if not result {
-    @plan == old @plan and every change in changes {
-      if @allowance.apply(@plan, change) is some(candidate) {
-        not is_clear_gain(clinic, @outcomes, score.outcomes(clinic, candidate, days))
-      }
-    }
+    @plan == old @plan and no_clear_gain_is_left(clinic, days, @allowance, @plan, changes)
   }
 
-  claim if not result and not @plan.has_names() and not @mode.are_moves_scarce {
-    every change in changes {
-      if @plan.changed(change) is some(candidate) {
-        not is_clear_gain(clinic, @outcomes, score.outcomes(clinic, candidate, days))
-      }
-    }
-  }
-
+  proof template.no_name_appears(@allowance.draft, @plan)
   var has_improved = false
-  for change in changes {
+  for at, change in changes {
+    invariant @follows(old self, clinic, days)
+    invariant if not has_improved {
+      @plan == old @plan and no_clear_gain_is_left(clinic, days, @allowance, @plan, changes[..at])
+    }
+
     candidate = @allowance.apply(@plan, change) else continue
     outcomes = score.outcomes(clinic, candidate, days)
     match judge(clinic, @outcomes, outcomes) {
@@ -386,28 +295,19 @@ fn Search.try_each(edit self, clinic: Office, days: [Luck], changes: [Change]) -
 // Puts each named patient back at their draft time, if that costs nothing. Returns whether any went
 // back. A slide can take someone along for nothing, and a later change can make a move pointless.
 fn Search.undo_idle_moves(edit self, clinic: Office, days: [Luck]) -> Bool {
-  proved require @outcomes == score.outcomes(clinic, @plan, days) and @allowance.admits(@plan)
-  claim @outcomes == score.outcomes(clinic, @plan, days)
-  claim @allowance == old @allowance and @allowance.admits(@plan)
-  claim is_no_worse(clinic, old @outcomes, @outcomes)
+  proved require @is_sound(clinic, days)
+  claim @follows(old self, clinic, days)
   claim if not result {
-    @plan == old @plan and every booked in @allowance.draft.bookings {
-      every booking in @plan.bookings {
-        if moves.is_moved_patient(booking, booked) {
-          @allowance.apply(@plan, :shift(booking, booked.start)) is some(restored)
-            and not is_free(clinic, @outcomes, score.outcomes(clinic, restored, days))
-        }
-      }
-    }
+    @plan == old @plan and nobody_could_go_back(clinic, days, @allowance, @plan)
   }
 
   var has_undone = false
   put_backs = candidates.put_backs(@allowance.draft, @plan)
   for at, change in put_backs {
+    invariant @follows(old self, clinic, days)
     invariant if not has_undone {
       @plan == old @plan and every tried in put_backs[..at] {
-        @allowance.apply(@plan, tried) is some(restored)
-          and not is_free(clinic, @outcomes, score.outcomes(clinic, restored, days))
+        is_allowed_at_a_cost(clinic, days, @allowance, @plan, tried)
       }
     }
 
@@ -423,28 +323,6 @@ fn Search.undo_idle_moves(edit self, clinic: Office, days: [Luck]) -> Bool {
   }
 
   has_undone
-}
-
-spec fn is_no_worse(clinic: Office, before: [Outcome], after: [Outcome]) -> Bool {
-  if score.keeps_lunch(clinic.lunch_limit, before) {
-    score.keeps_lunch(clinic.lunch_limit, after)
-      and score.cost(clinic, after) <= score.cost(clinic, before)
-  }
-}
-
-// This has its own copy of `days_per_minute_saved`, so that one slip can't change both.
-spec fn is_clear_gain(clinic: Office, before: [Outcome], after: [Outcome]) -> Bool {
-  saving = score.cost(clinic, before) - score.cost(clinic, after)
-  score.keeps_lunch(clinic.lunch_limit, after) and saving > 0 and saving * 10 >= before.size
-}
-
-// Whether a change keeps the lunch limit, and adds nothing to the score or to patients' total time
-// in lunch and after closing. The code has its own test, so that one slip can't change both.
-spec fn is_free(clinic: Office, before: [Outcome], after: [Outcome]) -> Bool {
-  score.keeps_lunch(clinic.lunch_limit, after)
-    and score.cost(clinic, after) <= score.cost(clinic, before)
-    and after.sum(outcome => outcome.stayed_into_lunch + outcome.stayed_after_closing)
-      <= before.sum(outcome => outcome.stayed_into_lunch + outcome.stayed_after_closing)
 }
 
 type Verdict = better | no_better | breaks_lunch
@@ -520,7 +398,8 @@ fn Search.best_first(
   before: [Outcome],
   changes: [Change],
 ) -> List<Change> {
-  claim if score.keeps_lunch(clinic.lunch_limit, @outcomes) {
+  // It drops no clear gain.
+  claim if @goal(clinic) is not :clear_lunch {
     every change in changes {
       if @allowance.apply(@plan, change) is some(candidate)
           and is_clear_gain(clinic, before, score.outcomes(clinic, candidate, days)) {
