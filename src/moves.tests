@@ -1,7 +1,7 @@
 import random
+import ./candidates
 import ./office { Office }
 import ./samples
-import ./candidates
 
 fn types_a_and_b() -> Office {
   samples.short_day("chairs 1\nhygienists 0\nvisit a\nstep x 5 dentist\nvisit b\nstep x 9 dentist")

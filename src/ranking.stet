@@ -1,13 +1,12 @@
-// Which changes the search tries first.
+// How much a change helps, which decides how soon the search tries it.
 import ./office { Office }
 import ./score { Outcome }
 
 // What the search is after. While the lunch limit is broken, that comes before the score.
 pub type Goal =
   | lower_score
-  | clear_lunch  // take as many minutes out of lunch as possible
-  // the same, but no further than the limit asks, which would waste scarce moves
-  | meet_lunch_limit
+  | clear_lunch       // take as many minutes out of lunch as possible
+  | meet_lunch_limit  // take out just enough, since going further would waste scarce moves
 
 // How a template does on some days, all added up.
 pub data Totals { cost: Int, stayed_into_lunch: Int, stayed_late: Int }

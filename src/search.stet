@@ -4,7 +4,7 @@
 // stage may choose its changes on a sample of the days, but only all of the days decide whether one
 // is kept. A sample can still lead the search down the wrong path, so in the end it may start again
 // from the draft's best single shift.
-part search_rules, proofs/search
+part search_rules, search_screening, proofs/search
 
 import parallel
 import ./candidates { Reach }
@@ -16,14 +16,6 @@ import ./office { Office }
 import ./ranking { Goal, Priority, Totals }
 import ./score { Outcome }
 import ./template { Change, Template, same_visits }
-
-const sample_size = 64
-
-// When moves are scarce, a sample's best changes make a shortlist, and the best of those are ranked
-// again on all of the days. Thousands of ways to take back a move can look good, and all break the
-// lunch limit.
-const shortlist_size = 256
-const finalist_count = 32
 
 // A change has to save a minute in this many days. Less is likely chance, and isn't worth a move.
 const days_per_minute_saved = 10
@@ -92,17 +84,10 @@ pub fn revise(
 
   proof moves.nothing_is_missing_from_itself(draft)
   allowance = Allowance { draft, max_moves }
-  mode = Mode.of(allowance)
-  var search = Search {
-    allowance,
-    mode,
-    plan: draft,
-    outcomes: score.outcomes(clinic, draft, days),
-  }
-
+  var search = Search.new(clinic, days, allowance, draft, kept: 0)
   search.improve(clinic, days)
-  if search.better_start(clinic, days) is some(plan) {
-    search = Search { allowance, mode, plan, outcomes: score.outcomes(clinic, plan, days), kept: 1 }
+  if search.better_start(clinic, days) is some(shifted) {
+    search = Search.new(clinic, days, allowance, shifted, kept: 1)
     search.improve(clinic, days)
   }
 
@@ -123,6 +108,18 @@ type Search {
   outcomes: List<Outcome>,
   kept: Int = 0,
   rejected: Set<Change> = Set(),
+}
+
+// Begins from a plan that's `kept` changes away from the draft.
+fn Search.new(
+  clinic: Office,
+  days: [Luck],
+  allowance: Allowance,
+  plan: Template,
+  kept: Int,
+) -> Search {
+  outcomes = score.outcomes(clinic, plan, days)
+  Search { allowance, mode: Mode.of(allowance), plan, outcomes, kept }
 }
 
 // Makes changes until none helps.
@@ -181,79 +178,6 @@ fn Search.try_stage(edit self, clinic: Office, days: [Luck], stage: Stage, pass:
 // How many scarce moves the template uses up.
 fn Search.spent(self, plan: Template) -> Int {
   if @mode.are_moves_scarce { moves.count(@allowance.draft, plan) } else { 0 }
-}
-
-// Returns the draft after its best single shift, if that keeps the lunch limit where the search
-// didn't, or makes clearly better use of scarce moves.
-fn Search.better_start(self, clinic: Office, days: [Luck]) -> Template? {
-  claim if result is some(best) {
-    after = score.outcomes(clinic, best, days)
-    @allowance.admits(best)
-      and score.keeps_lunch(clinic.lunch_limit, after)
-      and is_no_worse(clinic, @outcomes, after)
-  }
-
-  claim if @allowance.max_moves != 0 {
-    after_every_shift(clinic, days, @allowance.draft, after => {
-      if result is some(best) {
-        is_no_worse(clinic, after, score.outcomes(clinic, best, days))
-      } else if score.keeps_lunch(clinic.lunch_limit, after) {
-        score.keeps_lunch(clinic.lunch_limit, @outcomes)
-          and not (@mode.are_moves_scarce and is_clear_gain(clinic, @outcomes, after))
-      }
-    })
-  }
-
-  keeps_lunch = score.keeps_lunch(clinic.lunch_limit, @outcomes)
-  if keeps_lunch and not @mode.are_moves_scarce { return none }
-
-  best = try best_within_lunch_limit(
-    clinic,
-    @allowance.draft,
-    candidates.single_shifts(@allowance),
-    days,
-  )
-  saving = score.cost(clinic, @outcomes) - score.cost(clinic, score.outcomes(clinic, best, days))
-  if keeps_lunch and not is_worth_a_move(saving, @outcomes.size) { return none }
-  best
-}
-
-// Returns the template after the change that scores best of those that keep the lunch limit, or the
-// first in a tie.
-fn best_within_lunch_limit(
-  clinic: Office,
-  plan: Template,
-  changes: [Change],
-  days: [Luck],
-) -> Template? {
-  claim if result is some(best) {
-    any change in changes { plan.changed(change) == best }
-  }
-
-  claim if result is some(best) and score.outcomes(clinic, best, days) returns chosen {
-    score.keeps_lunch(clinic.lunch_limit, chosen)
-  }
-
-  claim every change in changes {
-    if plan.changed(change) is some(candidate)
-        and score.outcomes(clinic, candidate, days) returns after
-        and score.keeps_lunch(clinic.lunch_limit, after) {
-      result is some(best)
-        and if score.outcomes(clinic, best, days) returns chosen {
-          score.cost(clinic, chosen) <= score.cost(clinic, after)
-        }
-    }
-  }
-
-  order = worst_lunch_first(score.outcomes(clinic, plan, days))
-  costs = parallel.map(changes, change => {
-    after = try score.outcomes_within_limit(clinic, try plan.changed(change), days, order)
-    some(score.cost(clinic, after))
-  })
-
-  best = try costs.find_min_by(cost => (cost is none, cost else 0))
-  if costs[best] is none { return none }
-  plan.changed(changes[best])
 }
 
 // Tries the changes in turn on all of the days, and keeps each that helps, until one spends a
@@ -325,6 +249,75 @@ fn Search.undo_idle_moves(edit self, clinic: Office, days: [Luck]) -> Bool {
   has_undone
 }
 
+// Returns the draft after its best single shift, if that keeps the lunch limit where the search
+// didn't, or makes clearly better use of scarce moves.
+fn Search.better_start(self, clinic: Office, days: [Luck]) -> Template? {
+  claim if result is some(best) {
+    after = score.outcomes(clinic, best, days)
+    @allowance.admits(best)
+      and score.keeps_lunch(clinic.lunch_limit, after)
+      and is_no_worse(clinic, @outcomes, after)
+  }
+
+  claim if @allowance.max_moves != 0 {
+    after_every_shift(clinic, days, @allowance.draft, after => {
+      if result is some(best) {
+        is_no_worse(clinic, after, score.outcomes(clinic, best, days))
+      } else if score.keeps_lunch(clinic.lunch_limit, after) {
+        score.keeps_lunch(clinic.lunch_limit, @outcomes)
+          and not (@mode.are_moves_scarce and is_clear_gain(clinic, @outcomes, after))
+      }
+    })
+  }
+
+  keeps_lunch = score.keeps_lunch(clinic.lunch_limit, @outcomes)
+  if keeps_lunch and not @mode.are_moves_scarce { return none }
+
+  shifts = candidates.single_shifts(@allowance)
+  best = try best_within_lunch_limit(clinic, @allowance.draft, shifts, days)
+  saving = score.cost(clinic, @outcomes) - score.cost(clinic, score.outcomes(clinic, best, days))
+  if keeps_lunch and not is_worth_a_move(saving, @outcomes.size) { return none }
+  best
+}
+
+// Returns the template after the change that scores best of those that keep the lunch limit, or the
+// first in a tie.
+fn best_within_lunch_limit(
+  clinic: Office,
+  plan: Template,
+  changes: [Change],
+  days: [Luck],
+) -> Template? {
+  claim if result is some(best) {
+    any change in changes { plan.changed(change) == best }
+  }
+
+  claim if result is some(best) and score.outcomes(clinic, best, days) returns chosen {
+    score.keeps_lunch(clinic.lunch_limit, chosen)
+  }
+
+  claim every change in changes {
+    if plan.changed(change) is some(candidate)
+        and score.outcomes(clinic, candidate, days) returns after
+        and score.keeps_lunch(clinic.lunch_limit, after) {
+      result is some(best)
+        and if score.outcomes(clinic, best, days) returns chosen {
+          score.cost(clinic, chosen) <= score.cost(clinic, after)
+        }
+    }
+  }
+
+  order = worst_lunch_first(score.outcomes(clinic, plan, days))
+  costs = parallel.map(changes, change => {
+    after = try score.outcomes_within_limit(clinic, try plan.changed(change), days, order)
+    some(score.cost(clinic, after))
+  })
+
+  best = try costs.find_min_by(cost => (cost is none, cost else 0))
+  if costs[best] is none { return none }
+  plan.changed(changes[best])
+}
+
 type Verdict = better | no_better | breaks_lunch
 
 // Compares the same days before and after a change.
@@ -358,97 +351,4 @@ fn costs_nothing(clinic: Office, before: [Outcome], after: [Outcome]) -> Bool {
 
 fn is_worth_a_move(minutes_saved: Int, day_count: Int) -> Bool {
   minutes_saved > 0 and minutes_saved * days_per_minute_saved >= day_count
-}
-
-// Returns the changes that do better than the template on a sample of the days, best first.
-fn Search.screened(
-  self,
-  clinic: Office,
-  days: [Luck],
-  changes: [Change],
-  pass: Int,
-) -> List<Change> {
-  is_mending_lunch = not score.keeps_lunch(clinic.lunch_limit, @outcomes)
-  chosen = if is_mending_lunch { worst_lunch_days(@outcomes) } else { sample_days(days.size, pass) }
-
-  @best_first(clinic, chosen.map(at => copy days[at]), chosen.map(at => @outcomes[at]), changes)
-}
-
-// Returns the best of the screened changes, with the finalists ranked again on all of the days.
-fn Search.shortlisted(
-  self,
-  clinic: Office,
-  days: [Luck],
-  changes: [Change],
-  pass: Int,
-) -> List<Change> {
-  var promising = @screened(clinic, days, changes, pass)
-  promising.truncate(shortlist_size)
-  others = promising.split_off(min(finalist_count, promising.size))
-  @best_first(clinic, days, @outcomes, promising) + others
-}
-
-// Returns the changes that do better than the template on these days, where it had the outcomes
-// `before`. The one that saves most for each move that it spends is first, and the shorter in a
-// tie.
-fn Search.best_first(
-  self,
-  clinic: Office,
-  days: [Luck],
-  before: [Outcome],
-  changes: [Change],
-) -> List<Change> {
-  // It drops no clear gain.
-  claim if @goal(clinic) is not :clear_lunch {
-    every change in changes {
-      if @allowance.apply(@plan, change) is some(candidate)
-          and is_clear_gain(clinic, before, score.outcomes(clinic, candidate, days)) {
-        result.has(change)
-      }
-    }
-  }
-
-  goal = @goal(clinic)
-  to_beat = Totals.of(clinic, before)
-  spent = @spent(@plan)
-  priorities = parallel.map(changes, change => {
-    candidate = try @allowance.apply(@plan, change)
-    calls = max(@spent(candidate) - spent, 1)
-    Priority.of(clinic, goal, to_beat, score.outcomes(clinic, candidate, days), calls)
-  })
-
-  var ranked = List<(Priority, Change)>()
-  for at, change in changes {
-    invariant every done in 0..at {
-      if priorities[done] is some(priority) { ranked.has((priority, changes[done])) }
-    }
-
-    if priorities[at] is some(priority) { ranked.push((priority, change)) }
-  }
-
-  ranked.sort_by(((priority, change)) => (priority.sort_key(), change.distance(@plan.hours)))
-  ranked.map(((_, change)) => change)
-}
-
-fn Search.goal(self, clinic: Office) -> Goal {
-  if score.keeps_lunch(clinic.lunch_limit, @outcomes) { return :lower_score }
-  if @mode.are_moves_scarce { :meet_lunch_limit } else { :clear_lunch }
-}
-
-// Each pass has its own sample, so a change that's unlucky on one gets another chance.
-fn sample_days(day_count: Int, pass: Int) -> List<Int> {
-  List.filled_by(min(sample_size, day_count), offset => (pass * sample_size + offset) % day_count)
-}
-
-// An ordinary sample could miss the few days that break a strict limit.
-fn worst_lunch_days(outcomes: [Outcome]) -> List<Int> {
-  worst_lunch_first(outcomes).first_items(sample_size)
-}
-
-fn worst_lunch_first(outcomes: [Outcome]) -> List<Int> {
-  claim is_permutation(result, range_list(0, outcomes.size))
-
-  var positions = List.filled_by(outcomes.size, at => at)
-  positions.sort_by(at => -outcomes[at].lunch_overrun)
-  positions
 }

@@ -1,8 +1,7 @@
 // What stays true as the search goes on, and what each stage leaves behind it.
 part of search
 
-// Whether the outcomes are the plan's, the plan is within the allowance, and the mode is the right
-// one.
+// Whether the outcomes are the plan's, and the plan and the mode both fit the allowance.
 spec fn Search.is_sound(self, clinic: Office, days: [Luck]) -> Bool {
   @outcomes == score.outcomes(clinic, @plan, days)
     and @allowance.admits(@plan)
