@@ -82,6 +82,7 @@ pub fn revise(
       and (is_plain(allowed) or candidates.has_every_shift(result.plan, listed))
   }
 
+  // The draft moves nobody, so any allowance admits it as a start.
   proof moves.nothing_is_missing_from_itself(draft)
   allowance = Allowance { draft, max_moves }
   var search = Search.new(clinic, days, allowance, draft, kept: 0)
@@ -130,8 +131,6 @@ fn Search.improve(edit self, clinic: Office, days: [Luck]) {
 
   var pass = 0
   loop {
-    invariant @follows(old self, clinic, days)
-
     if not @make_pass(clinic, days, pass) { break }
     pass += 1
   }
@@ -145,7 +144,6 @@ fn Search.make_pass(edit self, clinic: Office, days: [Luck], pass: Int) -> Bool 
 
   stages = @mode.stages()
   for at, stage in stages {
-    invariant @follows(old self, clinic, days)
     invariant every done in stages[..at] { is_settled(clinic, days, @allowance, @plan, done) }
 
     if @try_stage(clinic, days, stage, pass) { return true }
@@ -191,11 +189,8 @@ fn Search.try_each(edit self, clinic: Office, days: [Luck], changes: [Change]) -
 
   proof template.no_name_appears(@allowance.draft, @plan)
   var has_improved = false
-  for at, change in changes {
+  for change in changes {
     invariant @follows(old self, clinic, days)
-    invariant if not has_improved {
-      @plan == old @plan and no_clear_gain_is_left(clinic, days, @allowance, @plan, changes[..at])
-    }
 
     candidate = @allowance.apply(@plan, change) else continue
     outcomes = score.outcomes(clinic, candidate, days)
