@@ -74,6 +74,7 @@ fn left_over(lines: [Booking], others: [Booking]) -> List<Size> {
   var positions = List<Size>()
   for at, line in lines {
     alike_before = lines[..at].count(other => other == line)
+    if alike_before == 0 and others.has(line) { continue }  // Most lines need no full count.
     if others.count(other => other == line) <= alike_before { positions.push(at) }
   }
 
@@ -120,7 +121,7 @@ pub fn all_pairings(draft: Template, plan: Template) -> List<Move> {
   var pairings = List<Move>()
   for booked in draft.bookings {
     for visit, booking in plan.bookings {
-      if booking.start != booked.start and booking.is_same_visit(booked) {
+      if booking.is_same_visit(booked) and booking.start != booked.start {
         pairings.push(Move { visit, was: booked.start })
       }
     }
