@@ -26,13 +26,10 @@
 ### The files
 - A line, and any comment on it, ends at LF, CR, CR LF or any of Unicode's other line ends.
 - Full-width digits, signs and spaces are read as the ordinary ones, and so is any other variant form
-  (Unicode's NFKC). So a visit called 根管治療① is read and printed as 根管治療1, a step called N₂O as N2O,
-  and a length of `5②` as 52. But a superscript or subscript digit in a number, length, time or
-  percentage is refused.
-- A patient's name is printed as it's typed in reports, timelines and templates, but compared and ordered
-  in its NFKC form. So ｻﾄｳ and サトウ are one patient, while Ito and ito are two. Only a patient's name may
-  have an accent that stands alone inside it, as O´Brien does. `for fixed` and `for window` are refused
-  as a missing name.
+  (Unicode's NFKC) that README.md doesn't refuse. So a visit called 根管治療① is read and printed as
+  根管治療1, a step called N₂O as N2O, and a length of `5②` as 52. A patient's name keeps its spelling,
+  but is compared and ordered in that form too: ｻﾄｳ and サトウ are one patient, while Ito and ito are
+  two. Only a patient's name may have an accent that stands alone inside it, as O´Brien does.
 - A range's ends run from 00:00 to 24:00.
 - An empty draft is refused.
 
