@@ -1,6 +1,6 @@
 #!/bin/sh
 # Revises the example on the most days that are allowed, with the built program, $PROGRAM.
-# It takes about 14 minutes on four cores, and 700 MB.
+# It takes about 23 minutes on four cores, and 700 MB.
 set -eu
 
 examples=$(dirname "$0")/../examples
